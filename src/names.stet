@@ -1,0 +1,27 @@
+// How names are compared. Case, accents, spaces and punctuation don't tell two names apart, so
+// everything else works on a name's key, which leaves them out.
+import text_search
+import unicode
+
+// Returns the key of each word in a name.
+pub fn words(name: Str) -> List<Text> {
+  unicode.split_where(name, is_separator).map(word => fold(word)).filter(word => word != "")
+}
+
+// Returns the form in which a name is searched for and compared: "Café Noir™" is "cafenoir".
+pub fn key(name: Str) -> Text { words(name).join("") }
+
+fn is_separator(c: Char) -> Bool {
+  c.is_space() or c.is_unsafe_to_print() or unicode.is_punctuation_or_symbol(c)
+}
+
+// Symbols have to be gone before this, since it would spell ™ as "tm". Spelling a character out can
+// also bring in new separators, as it does for ½.
+fn fold(word: Str) -> Text {
+  var folded = ""
+  for c in text_search.fold(unicode.name_key(word)).chars {
+    if not is_separator(c) and not unicode.is_default_ignorable(c) { folded.push_char(c) }
+  }
+
+  folded
+}

@@ -1,0 +1,39 @@
+fn swaps_in(name: Str, rules_text: Str) -> List<Text> {
+  parse(rules_text).swaps(name.char_list()).map(swap => {
+    "{swap.start}..{swap.end} {Text.from_chars(swap.replacement)}"
+  })
+}
+
+test "a rule works in every direction, wherever its spellings occur" {
+  expect swaps_in("kick", `{"sounds": [{"alike": ["k", "ck"]}]}`)
+    == ["0..1 ck", "3..4 ck", "2..4 k"]
+}
+
+test "a rule can be tied to the start or the end" {
+  expect swaps_in("sos", `{"sounds": [{"alike": ["s", "z"], "at": "start"}]}`) == ["0..1 z"]
+  expect swaps_in("sos", `{"spellings": [{"alike": ["s", "z"], "at": "end"}]}`) == ["2..3 z"]
+}
+
+test "rules are compared as names are, and a swap that two of them allow is listed once" {
+  both = `{"sounds": [{"alike": ["PH", "F"]}], "spellings": [{"alike": ["f", "ph"]}]}`
+  expect swaps_in("f", both) == ["0..1 ph"]
+}
+
+test "related classes aren't chained" {
+  rules = parse(`{"related_classes": [[9, 42], [42, 35]]}`)
+  expect rules.are_related(9, 42) and rules.are_related(42, 9) and rules.are_related(35, 42)
+  expect not rules.are_related(9, 35)
+}
+
+test "a mistake in the rules is refused" {
+  expect parse(
+    each(
+      `{"sound": []}`,
+      `{"sounds": [{"alike": ["c"]}]}`,
+      `{"sounds": [{"alike": ["c", "-"]}]}`,
+      `{"sounds": [{"alike": ["c", "k"], "at": "middle"}]}`,
+      `{"related_classes": [[9, 46]]}`,
+      "",
+    )
+  ) fails json.Error { .. }
+}
