@@ -1,0 +1,56 @@
+// A candidate name, and the other ways to spell it that the studio's rules allow.
+import ./names
+import ./rules { Class, Rules, Swap }
+
+pub type Candidate {
+  pub readonly name: Text,  // as the studio wrote it
+  pub readonly key: Text,
+  pub readonly classes: List<Class>,
+  pub readonly letters: List<Char>,  // the key's
+  pub readonly swaps: List<Swap>,
+} where key != ""
+
+// Returns none if the name has no letter or digit to search for.
+pub fn Candidate.of(name: Str, classes: [Class], rules: Rules) -> Candidate? {
+  key = names.key(name)
+  if key == "" { return none }
+  letters = key.char_list()
+  Candidate { name, key, classes: copy classes, letters, swaps: rules.swaps(letters) }
+}
+
+// A key, and the fewest swaps that lead to it. The name's own spelling is the one with no changes.
+pub data Variation { key: Text, changes: Int }
+
+// The start of a variation. The name's letters from `next` on haven't been spelled yet.
+type Stem { text: Text, next: Size }
+
+// Returns each key that up to `max_changes` swaps make of the name, once, with the nearest first.
+// Swaps don't overlap, and apply only to the name's own letters, never to another swap's result.
+pub fn Candidate.variations(self, max_changes: Size) -> List<Variation> {
+  var fewest_changes = Map<Text, Int>()
+  var stems = Set.of([Stem { text: "", next: 0 }]), changes = 0
+  while not stems.is_empty() {
+    for stem in stems {
+      _ = fewest_changes.get_or_insert(stem.text + Text.from_chars(@letters[stem.next..]), changes)
+    }
+
+    if changes == max_changes { break }
+    stems = @with_another_swap(stems)
+    changes += 1
+  }
+
+  fewest_changes.map((key, fewest) => Variation { key, changes: fewest })
+}
+
+fn Candidate.with_another_swap(self, stems: Set<Stem>) -> Set<Stem> {
+  var longer = Set<Stem>()
+  for stem in stems {
+    for swap in @swaps {
+      if swap.start < stem.next { continue }
+      added = Text.from_chars(@letters[stem.next..swap.start] + swap.replacement)
+      longer.add(Stem { text: stem.text + added, next: swap.end })
+    }
+  }
+
+  longer
+}

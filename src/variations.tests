@@ -1,0 +1,40 @@
+import ./samples { Word, candidate, spell, studio_rules }
+
+fn spelled(name: Str, max_changes: Size) -> Text {
+  candidate(name).variations(max_changes).map(v => "{v.key}:{v.changes}").join(" ")
+}
+
+expect spelled("Kwi", 0) == "kwi:0"
+expect spelled("Kwi", 1) == "kwi:0 cwi:1 ckwi:1 qui:1 kwy:1"
+expect spelled("Kwi", each(2, 99)) == "kwi:0 cwi:1 ckwi:1 qui:1 kwy:1 cwy:2 ckwy:2 quy:2"
+expect spelled("Öl", 2) == "ol:0"
+expect Candidate.of("?!", [11], studio_rules()) is none
+
+// The sample rules, tried on each letter in turn. Returns each spelling with its count of changes.
+fn all_spellings(rest: Str) -> List<(Text, Int)> {
+  if rest == "" { return [("", 0)] }
+  var found = all_spellings(rest[1..]).map(((tail, changes)) => ("{rest[..1]}{tail}", changes))
+  for group in ["c k ck", "kw qu", "ite ight", "i y"] {
+    for before in group.words() {
+      for (tail, changes) in all_spellings(rest.strip_prefix(before) else continue) {
+        for after in group.words() { found.push(("{after}{tail}", changes + 1)) }
+      }
+    }
+  }
+
+  found
+}
+
+test "the variations are those of a slow model, each once and with its fewest changes" (
+  word: Word,
+) {
+  max_changes = each(1, 2, 3)
+  var expected = Map<Text, Int>()
+  for (key, changes) in all_spellings(spell(word)) {
+    if changes <= max_changes { expected[key] = min(changes, expected.get(key) else changes) }
+  }
+
+  found = candidate(spell(word)).variations(max_changes)
+  expect Map.of(found, v => (v.key, v.changes)) == expected and found.size == expected.size
+  expect found.map(v => v.changes).is_sorted()
+}
