@@ -1,5 +1,6 @@
 // Values that the tests of several modules use.
 import ./rules { Class, Rules }
+import ./searches { Mark, Search }
 import ./variations { Candidate }
 
 pub const rules_text = """
@@ -21,3 +22,10 @@ pub type Letter = c | k | i | y | w | t | e
 pub type Word = List<Letter> where 1 <= it.size <= 6
 
 pub fn spell(word: Word) -> Text { word.map(letter => letter.name).join("") }
+
+pub fn prefix(text: Str) -> Search { Search { kind: :prefix, text } }
+pub fn substring(text: Str) -> Search { Search { kind: :substring, text } }
+
+pub fn mark(number: Str, name: Str, classes: [Int] = [11], status: Str = "live") -> Mark {
+  Mark { number, name, owner: "Acme", status, classes: copy classes }
+}

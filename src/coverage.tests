@@ -1,0 +1,31 @@
+import ./samples { mark, prefix, substring }
+import ./searches { Page, Search }
+
+fn full(search: Search) -> Attempt { Attempt { search, outcome: :full([]) } }
+
+fn capped(search: Search) -> Attempt {
+  Attempt { search, outcome: :capped(Page { total: 9, marks: [mark("1", "Kwik")] }) }
+}
+
+test "only a covering search that returned in full checks a variation" {
+  expect status("kwik", []) == :not_searched
+  expect status("kwik", [full(prefix("wik"))]) == :not_searched
+  expect status("kwik", [full(substring("wik"))]) == :checked
+  expect status("kwik", [capped(prefix("kw")), full(prefix("kwy"))]) == :capped
+  expect status("kwik", [capped(prefix("kw")), full(prefix("kwi"))]) == :checked
+  expect status("kwik", [
+    Attempt { search: prefix("kw"), outcome: each(:rejected, :failed("503")) },
+  ]) == :failed
+}
+
+test "a variation is a gap unless both registers checked it" {
+  surveys = [
+    Survey { register: :national, attempts: [full(prefix("kw"))] },
+    Survey { register: :international, attempts: [full(substring("wik")), capped(prefix("q"))] },
+  ]
+  variations = ["kwik", "kwyk", "quik"].map(key => Variation { key, changes: 1 })
+  expect gaps(variations, surveys) == [
+    Gap { key: "kwyk", reasons: [(:international, :not_searched)] },
+    Gap { key: "quik", reasons: [(:national, :not_searched), (:international, :capped)] },
+  ]
+}
