@@ -1,0 +1,109 @@
+// Chooses a register's next search. A short search covers many variations but is likely to be
+// capped, so each choice is the one that's expected to check the most, given the answers so far.
+import ./coverage
+import ./searches { Attempt, Search }
+import ./variations { Variation }
+
+// A longer substring is seldom any more selective. A prefix can be of any length.
+const longest_substring = 8
+
+const max_tries_of_a_search = 2
+
+// Returns none once no search could check anything more.
+pub fn next_search(variations: [Variation], attempts: [Attempt], requests_left: Int) -> Search? {
+  open = variations.filter(v => coverage.status(v.key, attempts) is not :checked)
+
+  // An exact match matters most, so the names' own spellings come first, and a request is kept back
+  // for each one's narrowest search.
+  own_keys = Set.of(open.filter_map(v => {
+    if v.changes == 0 and is_worth_trying(narrowest(v.key), attempts) { v.key } else { none }
+  })).keys()
+
+  if own_keys.first() is some(key) and requests_left <= own_keys.size { return narrowest(key) }
+
+  var chances = Map<Int, F64>()
+  var best: Search? = none, best_rank = (0.0, 0)
+  for search, weight in weigh_searches(open) {
+    level = narrowness(search)
+    chance = chances.get_or_insert_by(level, () => chance_of_full_answer(level, attempts))
+    rank = (weight * chance, level)
+    if rank > best_rank
+        and (own_keys.is_empty() or own_keys.any(key => search.covers(key)))
+        and is_worth_trying(search, attempts) {
+      best = search
+      best_rank = rank
+    }
+  }
+
+  best
+}
+
+fn narrowest(key: Str) -> Search { Search { kind: :prefix, text: key } }
+
+fn is_worth_trying(search: Search, attempts: [Attempt]) -> Bool {
+  is_too_wide = attempts.any(a => a.outcome is :capped(_) | :rejected and search.includes(a.search))
+  not is_too_wide and attempts.count(a => a.search == search) < max_tries_of_a_search
+}
+
+// Returns each search that covers any of the variations, with the total weight of those it covers.
+// A variation weighs less the further it is from its name.
+fn weigh_searches(variations: [Variation]) -> Map<Search, F64> {
+  var weights = Map<Search, F64>()
+  for variation in variations {
+    weight = 1.0 / F64(1 + variation.changes).powi(2)
+    for search in searches_covering(variation.key) { weights.get_or_insert(search, 0.0) += weight }
+  }
+
+  weights
+}
+
+fn searches_covering(key: Str) -> Set<Search> {
+  letters = key.char_list()
+  var found = Set<Search>()
+  for end in 1..=letters.size {
+    found.add(Search { kind: :prefix, text: Text.from_chars(letters[..end]) })
+    for start in max(end - longest_substring, 0)..end {
+      found.add(Search { kind: :substring, text: Text.from_chars(letters[start..end]) })
+    }
+  }
+
+  found
+}
+
+// Tying a search to the start of a name narrows it about as much as another letter does.
+fn narrowness(search: Search) -> Int {
+  search.text.char_count() + if search.kind is :prefix { 1 } else { 0 }
+}
+
+// Roughly how many times fewer marks a search finds for each step of narrowness.
+const shrinkage = 6.0
+
+// The chance of a full answer from a register that we know nothing about.
+table first_guess(level: Int) -> F64 {
+  1    => 0.001
+  2    => 0.02
+  3    => 0.25
+  4    => 0.55
+  5    => 0.8
+  6    => 0.9
+  else => 0.95
+}
+
+// Starts from the first guess, and lets each answer that bears on this narrowness vote.
+fn chance_of_full_answer(level: Int, attempts: [Attempt]) -> F64 {
+  var votes_for = first_guess(level), votes = 1.0
+  for attempt in attempts {
+    steps_narrower = level - narrowness(attempt.search)
+    is_against = match attempt.outcome {
+      :capped(page) => F64(page.total) > F64(page.marks.size) * shrinkage.pow(F64(steps_narrower))
+      :rejected => steps_narrower <= 0
+      :full(_) | :failed(_) => false
+    }
+
+    is_for = attempt.outcome is :full(_) and steps_narrower >= 0
+    if is_for { votes_for += 1.0 }
+    if is_for or is_against { votes += 1.0 }
+  }
+
+  votes_for / votes
+}

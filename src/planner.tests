@@ -1,0 +1,98 @@
+import random
+import ./samples { Word, candidate, mark, prefix, spell, substring }
+import ./searches { Page }
+
+// Plans against a register that holds marks with these keys, and returns at most `cap` at a time.
+fn plan(variations: [Variation], held: [Text], cap: Int, budget: Int) -> List<Attempt> {
+  var attempts = List<Attempt>()
+  while attempts.size < budget {
+    search = next_search(variations, attempts, budget - attempts.size) else break
+    found = held.filter(key => search.covers(key))
+    var marks = List<searches.Mark>()
+    for at, key in found.first_items(cap) { marks.push(mark("{at}", key)) }
+    attempts.push(Attempt {
+      search,
+      outcome: searches.outcome_of(Page { total: found.size, marks }),
+    })
+  }
+
+  attempts
+}
+
+fn count_checked(variations: [Variation], attempts: [Attempt]) -> Int {
+  variations.count(v => coverage.status(v.key, attempts) is :checked)
+}
+
+test "one search is enough for variations that share most of their letters" {
+  variations = candidate("Kodama").variations(2)
+  expect variations.size == 3
+  expect plan(variations, [], 5, 20).map(a => a.search) == [substring("odama")]
+}
+
+test "a capped search is followed by narrower ones" {
+  variations = candidate("Kodama").variations(2)
+  attempts = plan(variations, ["sodama", "rodama", "kodama"], 2, 20)
+  expect attempts[0].outcome is :capped(_) and attempts.size == 3
+  expect count_checked(variations, attempts) == 3
+}
+
+test "with one request for each name, each goes to a name's own spelling" {
+  variations = candidate("Kwiklite").variations(2) + candidate("Lumo").variations(2)
+  expect plan(variations, [], 5, 2).map(a => a.search) == [prefix("kwiklite"), prefix("lumo")]
+}
+
+test "a search that fails is tried once more, and then another is chosen" {
+  variations = candidate("Kodama").variations(2)
+  failed = Attempt { search: substring("odama"), outcome: :failed("503") }
+  expect next_search(variations, [failed], 9) == failed.search
+  expect next_search(variations, [failed, failed], 9) is some(other) and other != failed.search
+}
+
+test "with enough requests, all that could be checked is, and none is wasted" (
+  name: Word,
+  others: List<Word>,
+) {
+  variations = candidate(spell(name)).variations(1)
+  held = others.map(word => spell(word))
+  attempts = plan(variations, held, 1, 10_000)
+  for v in variations {
+    expect (coverage.status(v.key, attempts) is :checked)
+      == (held.count(key => key.starts_with(v.key)) <= 1)
+  }
+
+  for at, attempt in attempts {
+    expect variations.any(v => {
+      attempt.search.covers(v.key) and coverage.status(v.key, attempts[..at]) is not :checked
+    })
+
+    expect not attempts[..at].any(earlier => earlier.search == attempt.search)
+  }
+}
+
+test "with a request for each name, every own spelling that could be checked is" (
+  first: Word,
+  second: Word,
+  others: List<Word>,
+) {
+  keys = [spell(first), spell(second)]
+  held = others.map(word => spell(word))
+  attempts = plan(keys.flat_map(key => candidate(key).variations(2)), held, 1, each(2, 3, 4))
+  for key in keys {
+    if held.count(other => other.starts_with(key)) <= 1 {
+      expect coverage.status(key, attempts) is :checked
+    }
+  }
+}
+
+test "a few searches check dozens of variations, even in a crowded register" {
+  syllables = "ka ko qui kwi ck li ly te ght lite light ma ra son ic ex ta ne vo ri".words().list()
+  var rng = random.new(1)
+  held = List.filled_by(20_000, _ => {
+    List.filled_by(2 + rng.below(3), _ => "{syllables[rng.below(syllables.size)]}").join("")
+  })
+
+  variations = candidate("Kwiklitic").variations(2)
+  attempts = plan(variations, held, 50, 20)
+  expect variations.size == 51 and count_checked(variations, attempts) == 51
+  expect attempts.size <= 10 and attempts.any(a => a.outcome is :capped(_))
+}
