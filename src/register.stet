@@ -1,0 +1,46 @@
+// Calls a register over HTTP. This is the only module that knows their protocol.
+import web
+import ./searches { Outcome, Page, Search }
+
+pub type Connection { api: web.Client }
+
+// The client has no retries of its own, since each request has to be counted against the allowance.
+pub fn at(url: Url) -> Connection {
+  Connection { api: web.Client { site: web.site(url), timeout: 30s } }
+}
+
+// `retry_after` is how long the register asked to be left alone, if it failed and did ask.
+pub data Reply { outcome: Outcome, retry_after: Duration? = none }
+
+// Makes one request.
+pub fn Connection.search(self, search: Search) -> Reply {
+  // A request on a connection that's kept open may be sent again unseen, so none is kept.
+  call = web.Request {
+    headers: [("accept", "application/json"), ("connection", "close")],
+    decompress: true,
+  }
+
+  path: Url = match search.kind {
+    :prefix => "/marks?prefix={search.text}"
+    :substring => "/marks?substring={search.text}"
+  }
+
+  match @api.send(path, call) {
+    :response(response) => read_reply(response)
+    other => Reply { outcome: :failed(other.describe()) }
+  }
+}
+
+fn read_reply(response: web.Response) -> Reply {
+  if response.status is 400 | 422 { return Reply { outcome: :rejected } }
+  if response.status != 200 {
+    retry_after = response.retry_after(Clock.now())
+    return Reply { outcome: :failed("HTTP status {response.status}"), retry_after }
+  }
+
+  page = response.parse_json<Page>() catch e {
+    return Reply { outcome: :failed(e.operator_message()) }
+  }
+
+  Reply { outcome: searches.outcome_of(page) }
+}

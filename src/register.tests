@@ -1,0 +1,50 @@
+import ./samples { mark, prefix, substring }
+
+fn answer(body: Str, status: u16 = 200) -> Outcome {
+  with Http = web.FakeHttp { replies: [web.reply(status, body)] } {
+    at("https://register.example").search(prefix("kwi")).outcome
+  }
+}
+
+const one_mark = `[{"number":"7","name":"Kwik","owner":"Acme","status":"live","classes":[11]}]`
+
+test "the kind of search names the parameter, and its text is encoded" {
+  var http = web.FakeHttp { replies: [web.reply(500), web.reply(500)] }
+  connection = at("https://register.example/v1")
+  with Http = edit http {
+    _ = connection.search(prefix("kwi"))
+    _ = connection.search(substring("ж"))
+  }
+
+  expect http.sent.map(request => "{request.url}") == [
+    "https://register.example/v1/marks?prefix=kwi",
+    "https://register.example/v1/marks?substring=%D0%B6",
+  ]
+}
+
+test "the total tells a full answer from a capped one" {
+  marks: List<searches.Mark> = [mark("7", "Kwik")]
+  expect answer("\{\"total\":1,\"marks\":{one_mark}\}") == :full(marks)
+  expect answer("\{\"total\":2,\"marks\":{one_mark}\}") == :capped(Page { total: 2, marks })
+}
+
+test "an answer that can't be read is a failure, and never an empty result" {
+  expect answer(
+    each(
+      "",
+      "<html>",
+      `{}`,
+      `{"marks":[]}`,
+      `{"total":0}`,
+      `{"total":-1,"marks":[]}`,
+      `{"total":0,"marks":[`,
+      `{"total":1,"marks":[{"number":"","name":"Kwik","status":"live","classes":[]}]}`,
+    )
+  ) is :failed(_)
+}
+
+test "only a 200 is an answer" {
+  empty = `{"total":0,"marks":[]}`
+  expect answer(empty, each(400, 422)) == :rejected
+  expect answer(empty, each(202, 206, 302, 404, 429, 500)) is :failed(_)
+}
