@@ -2,9 +2,10 @@
 import web
 import ./searches { Outcome, Page, Search }
 
-pub type Connection { api: web.Client }
-
 // The client has no retries of its own, since each request has to be counted against the allowance.
+pub type Connection { api: web.Client }
+  claim @api.retry is none
+
 pub fn at(url: Url) -> Connection {
   Connection { api: web.Client { site: web.site(url), timeout: 30s } }
 }
@@ -12,8 +13,9 @@ pub fn at(url: Url) -> Connection {
 // `retry_after` is how long the register asked to be left alone, if it failed and did ask.
 pub data Reply { outcome: Outcome, retry_after: Duration? = none }
 
-// Makes one request.
 pub fn Connection.search(self, search: Search) -> Reply {
+  claim web.Http.send.calls.size <= 1
+
   // A request on a connection that's kept open may be sent again unseen, so none is kept.
   call = web.Request {
     headers: [("accept", "application/json"), ("connection", "close")],

@@ -76,4 +76,10 @@ pub fn Attempt.marks(self) -> [Mark] {
 }
 
 // All that was asked of one register, in order.
-pub data Survey { register: Register, attempts: List<Attempt> }
+pub data Survey { register: Register, attempts: List<Attempt>, ending: Ending = :finished }
+
+pub type Ending =
+  | finished  // No search could have checked anything more.
+  | out_of_requests
+  | kept_failing
+  | told_to_wait(Duration)

@@ -1,0 +1,47 @@
+// Spends one register's requests, planning each search from the answers before it.
+import tasks
+import web
+import ./planner
+import ./register { Connection }
+import ./searches { Attempt, Ending, Register, Survey }
+import ./variations { Variation }
+
+// A search is tried twice, so this gives a second search its chance too.
+const max_failures_in_a_row = 4
+
+// A register that asks for a longer wait has probably counted out our quota for the hour or day.
+const longest_wait = 1m
+
+pub fn run(
+  register: Register,
+  connection: Connection,
+  variations: [Variation],
+  max_requests: Size,
+) -> Survey {
+  claim web.Http.send.calls.size <= max_requests
+
+  var attempts = List<Attempt>(), failures = 0, pause = 0s
+  var ending = Ending.finished
+  while planner.next_search(variations, attempts, max_requests - attempts.size) is some(search) {
+    invariant web.Http.send.calls.size <= attempts.size <= max_requests
+
+    if reason_to_stop(max_requests - attempts.size, failures, pause) is some(reason) {
+      ending = reason
+      break
+    }
+
+    if tasks.sleep(pause) is not :woke { panic("nothing cancels a survey") }
+    reply = connection.search(search)
+    failures = if reply.outcome is :failed(_) { failures + 1 } else { 0 }
+    pause = max(1s * failures, reply.retry_after else 0s)
+    attempts.push(Attempt { search, outcome: reply.outcome })
+  }
+
+  Survey { register, attempts, ending }
+}
+
+fn reason_to_stop(requests_left: Int, failures: Int, pause: Duration) -> Ending? {
+  if pause > longest_wait { return :told_to_wait(pause) }
+  if failures >= max_failures_in_a_row { return :kept_failing }
+  if requests_left <= 0 { :out_of_requests } else { none }
+}

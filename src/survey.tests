@@ -1,0 +1,43 @@
+import ./samples { candidate }
+
+fn empty() -> web.SendResult { web.reply(200, `{"total":0,"marks":[]}`) }
+fn busy(seconds: Str) -> web.SendResult { web.reply(429, "", [("retry-after", seconds)]) }
+
+// Surveys a name that one search covers, at a register that gives these replies and then 404s.
+fn survey_with(take replies: List<web.SendResult>, max_requests: Size = 20) -> Survey {
+  var http = web.FakeHttp { replies }
+  connection = register.at("https://register.example")
+  survey = with Http = edit http {
+    run(:national, connection, candidate("Kodama").variations(2), max_requests)
+  }
+
+  expect http.sent.size == survey.attempts.size
+  survey
+}
+
+test "it stops once everything is checked" {
+  survey = survey_with([empty()], each(2, 20))
+  expect survey.attempts.size == 1 and survey.ending == :finished
+}
+
+test "failed requests count against the allowance" {
+  allowed = each(0, 1, 3)
+  survey = survey_with([], allowed)
+  expect survey.attempts.size == allowed and survey.ending == :out_of_requests
+}
+
+test "a register that keeps failing is left alone" {
+  survey = survey_with([web.reply(503), :timed_out, web.reply(200, "<html>")])
+  expect survey.attempts.size == 4 and survey.ending == :kept_failing
+}
+
+test "a short Retry-After is waited out" {
+  started = Clock.now()
+  survey = survey_with([busy("45"), empty()])
+  expect survey.ending == :finished and Clock.now() - started >= 45s
+}
+
+test "a long Retry-After ends the survey" {
+  survey = survey_with([busy("3600"), empty()])
+  expect survey.attempts.size == 1 and survey.ending == :told_to_wait(1h)
+}
