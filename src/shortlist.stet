@@ -1,0 +1,203 @@
+// Ranks the marks that were found against one candidate, by resemblance and related goods.
+import ./resemblance { Percent, Wording }
+import ./rules { Rules }
+import ./searches { Mark, Register, Survey }
+import ./variations { Candidate }
+
+// A mark as one search returned it. The same registration may be seen many times.
+pub data Sighting { register: Register, mark: Mark, wording: Wording }
+
+// Returns every mark that any search returned, whether or not it returned in full.
+pub fn sightings(surveys: [Survey]) -> List<Sighting> {
+  var seen = List<Sighting>()
+  for survey in surveys {
+    for attempt in survey.attempts {
+      for mark in attempt.marks() {
+        seen.push(Sighting { register: survey.register, mark, wording: Wording.of(mark.name) })
+      }
+    }
+  }
+
+  seen
+}
+
+// A mark that lists no classes might be for anything.
+pub table Goods | weight: Percent {
+  same          | 100
+  related       | 80
+  unknown       | 80
+  other         | 50
+}
+
+fn compare_goods(candidate: Candidate, mark: Mark, rules: Rules) -> Goods {
+  if shares_class(candidate, mark) { return :same }
+  if candidate.classes.any(own => mark.classes.any(c => rules.are_related(own, c))) {
+    return :related
+  }
+
+  if mark.classes.is_empty() { :unknown } else { :other }
+}
+
+fn shares_class(candidate: Candidate, mark: Mark) -> Bool {
+  candidate.classes.any(own => mark.classes.has(own))
+}
+
+const dead_statuses: List<Text> = [
+  "dead", "expired", "abandoned", "cancelled", "canceled", "withdrawn", "refused",
+]
+
+// A status that we don't know counts as live, since a false alarm costs less than a missed mark.
+fn is_live(mark: Mark) -> Bool { not dead_statuses.has(mark.status.lower_ascii()) }
+
+const dead_weight = 50
+
+// A mark that resembles the candidate less than this isn't worth a lawyer's time.
+const least_resemblance = 65
+
+pub data Entry {
+  sighting: Sighting,
+  resemblance: Percent,
+  goods: Goods,
+  score: Int,
+  is_conflict: Bool,  // an exact live match in the same kind of goods
+}
+
+spec fn conflicts(candidate: Candidate, seen: Sighting) -> Bool {
+  seen.wording.key == candidate.key
+    and is_live(seen.mark)
+    and any own in candidate.classes { seen.mark.classes.has(own) }
+}
+
+spec fn is_same_registration(a: Sighting, b: Sighting) -> Bool {
+  a.register == b.register and a.mark.number == b.mark.number
+}
+
+// Returns none if the mark isn't close.
+fn assess(candidate: Candidate, sighting: Sighting, rules: Rules) -> Entry? {
+  claim if result is some(entry) {
+    entry.sighting == sighting and entry.is_conflict == conflicts(candidate, sighting)
+  } else {
+    not conflicts(candidate, sighting)
+  }
+
+  likeness = resemblance.score(candidate, sighting.wording)
+  if likeness < least_resemblance { return none }
+  goods = compare_goods(candidate, sighting.mark, rules)
+  is_alive = is_live(sighting.mark)
+  score = likeness * goods.weight * (if is_alive { 100 } else { dead_weight }) / 10_000
+  is_conflict = sighting.wording.key == candidate.key and is_alive and goods is :same
+  Entry { sighting, resemblance: likeness, goods, score, is_conflict }
+}
+
+// `left_out` counts the close registrations that didn't fit.
+pub data Shortlist { entries: List<Entry>, left_out: Size }
+
+// Returns the `top` closest registrations, or all of the conflicts if there are more of those.
+pub fn rank(candidate: Candidate, seen: [Sighting], rules: Rules, top: Size) -> Shortlist {
+  claim has_no_repeats(result.entries)
+  claim conflicts_come_first(result.entries)
+  claim are_flagged_truly(candidate, result.entries)
+  claim every sighting in seen {
+    if conflicts(candidate, sighting) { lists_conflict(result.entries, sighting) }
+  }
+
+  close = assess_all(candidate, seen, rules)
+  cut(first_of_each_registration(in_rank_order(close)), top)
+}
+
+spec fn has_no_repeats(entries: [Entry]) -> Bool {
+  every j in 0..entries.size {
+    every i in 0..j {
+      not is_same_registration(entries[i].sighting, entries[j].sighting)
+    }
+  }
+}
+
+spec fn conflicts_come_first(entries: [Entry]) -> Bool {
+  every j in 0..entries.size {
+    every i in 0..j {
+      if entries[j].is_conflict { entries[i].is_conflict }
+    }
+  }
+}
+
+spec fn are_flagged_truly(candidate: Candidate, entries: [Entry]) -> Bool {
+  every entry in entries { entry.is_conflict == conflicts(candidate, entry.sighting) }
+}
+
+spec fn lists_conflict(entries: [Entry], sighting: Sighting) -> Bool {
+  any entry in entries {
+    entry.is_conflict and is_same_registration(entry.sighting, sighting)
+  }
+}
+
+fn assess_all(candidate: Candidate, seen: [Sighting], rules: Rules) -> List<Entry> {
+  claim are_flagged_truly(candidate, result)
+  claim every sighting in seen {
+    if conflicts(candidate, sighting) { lists_conflict(result, sighting) }
+  }
+
+  var close = List<Entry>()
+  for sighting in seen {
+    if assess(candidate, sighting, rules) is some(entry) { close.push(entry) }
+  }
+
+  close
+}
+
+fn in_rank_order(entries: [Entry]) -> List<Entry> {
+  claim conflicts_come_first(result)
+  claim is_permutation(result, entries)
+
+  // The last two keys make the order the same whichever searches found the marks.
+  entries.sorted_by(entry => {
+    (
+      not entry.is_conflict,
+      -entry.score,
+      Int(entry.sighting.register),
+      entry.sighting.mark.number[..],
+    )
+  })
+}
+
+// If a registration changed between two searches, this keeps the version that ranks higher.
+fn first_of_each_registration(ranked: [Entry]) -> List<Entry> {
+  proved require conflicts_come_first(ranked)
+  claim has_no_repeats(result) and conflicts_come_first(result)
+  claim every entry in result { ranked.has(entry) }
+  claim every entry in ranked {
+    if entry.is_conflict { lists_conflict(result, entry.sighting) }
+  }
+
+  var kept = List<Entry>(), known = Set<(Register, Text)>()
+  for at, entry in ranked {
+    invariant every id: (Register, Text) {
+      known.has(id) == any each in kept {
+        each.sighting.register == id.0 and each.sighting.mark.number == id.1
+      }
+    }
+
+    invariant has_no_repeats(kept) and conflicts_come_first(kept)
+    invariant every each in kept { ranked[..at].has(each) }
+    invariant every each in ranked[..at] {
+      if each.is_conflict { lists_conflict(kept, each.sighting) }
+    }
+
+    if known.add((entry.sighting.register, entry.sighting.mark.number)) { kept.push(entry) }
+  }
+
+  kept
+}
+
+fn cut(take entries: List<Entry>, top: Size) -> Shortlist {
+  proved require conflicts_come_first(entries)
+  claim result.entries.size + result.left_out == (old entries).size
+  claim result.entries == (old entries)[..result.entries.size]
+  claim every entry in old entries {
+    if entry.is_conflict { result.entries.has(entry) }
+  }
+
+  count = entries.size
+  entries.truncate(max(top, entries.find_where(entry => not entry.is_conflict) else count))
+  Shortlist { left_out: count - entries.size, entries }
+}

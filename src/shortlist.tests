@@ -1,0 +1,64 @@
+import ./samples { candidate, mark, prefix, studio_rules }
+import ./searches { Attempt, Page }
+
+fn seen_at(register: Register, marks: [Mark]) -> List<Sighting> {
+  marks.map(found => Sighting { register, mark: found, wording: Wording.of(found.name) })
+}
+
+fn ranked(seen: [Sighting], top: Size = 20) -> Shortlist {
+  rank(candidate("Kwiklite"), seen, studio_rules(), top)
+}
+
+fn scores(marks: [Mark], top: Size = 20) -> Text {
+  entries = ranked(seen_at(:national, marks), top).entries
+  entries.map(entry => "{entry.sighting.mark.number}:{entry.score}").join(" ")
+}
+
+test "marks are ranked by resemblance, goods and status, and distant ones are left off" {
+  expect scores([
+    mark("other", "Kwiklite", [25]),
+    mark("dead", "Kwiklite", [11], "Expired"),
+    mark("distant", "Kwango"),
+    mark("related", "Kwiklite", [9]),
+    mark("unlisted", "Kwiklite", []),
+    mark("sound", "Quicklight"),
+    mark("exact", "KWIK-LITE", [25, 11]),
+  ]) == "exact:100 sound:92 related:80 unlisted:80 dead:50 other:50"
+}
+
+test "a pending or unfamiliar status counts as live" {
+  seen = seen_at(:national, [mark("1", "Kwiklite", [11], each("pending", "opposed", ""))])
+  expect ranked(seen).entries[0].is_conflict
+}
+
+test "a registration that changed between searches is listed once, at its worst" {
+  live = mark("1", "Kwiklite")
+  dead = mark("1", "Kwiklite", [11], "dead")
+  expect scores([dead, live, dead]) == "1:100" and scores([live, dead]) == "1:100"
+}
+
+test "the same number at each register is two registrations" {
+  marks = [mark("1", "Kwiklite")]
+  entries = ranked(seen_at(:international, marks) + seen_at(:national, marks)).entries
+  expect entries.map(entry => entry.sighting.register) == [:national, :international]
+}
+
+test "the limit cuts close marks and counts them, but never cuts a conflict" {
+  marks = [mark("3", "Kwiklyte"), mark("2", "Kwiklite"), mark("1", "Kwiklite"), mark("4", "Kwik")]
+  expect scores(marks, each(0, 1, 2)) == "1:100 2:100"
+  expect scores(marks, 3) == "1:100 2:100 3:96"
+  expect ranked(seen_at(:national, marks[..] + marks), 3).left_out == 1
+}
+
+test "the marks of a capped search are kept" {
+  attempts: List<Attempt> = [
+    Attempt {
+      search: prefix("k"),
+      outcome: :capped(Page { total: 9, marks: [mark("1", "Kwik")] }),
+    },
+    Attempt { search: prefix("kw"), outcome: :full([mark("2", "Kwik")]) },
+    Attempt { search: prefix("q"), outcome: :failed("503") },
+  ]
+  seen = sightings([Survey { register: :national, attempts }])
+  expect seen.map(sighting => sighting.mark.number) == ["1", "2"]
+}
