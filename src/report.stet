@@ -1,0 +1,132 @@
+// The report for the lawyer: each name's shortlist and unchecked variations, and then the searches.
+import printf
+import unicode
+import ./coverage { Gap, Status }
+import ./searches { Ending, Outcome, Survey }
+import ./shortlist { Entry, Shortlist }
+import ./variations { Candidate }
+
+const page_width = 96
+
+pub data Finding {
+  candidate: Candidate,
+  shortlist: Shortlist,
+  variation_count: Size,
+  gaps: List<Gap>,
+}
+
+pub fn render(findings: [Finding], surveys: [Survey]) -> Text {
+  (findings.map(finding => name_section(finding)) + surveys.map(survey => search_log(survey))).join(
+    "\n"
+  )
+}
+
+fn name_section(finding: Finding) -> Text {
+  name = printf.replace_control_chars(finding.candidate.name)
+  classes = finding.candidate.classes.map(class => "{class}").join(", ")
+  noun = if finding.candidate.classes.size == 1 { "class" } else { "classes" }
+  heading = "== {name}, in {noun} {classes} =="
+  "{heading}\n{shortlist_table(finding.shortlist)}\n{coverage_summary(finding)}"
+}
+
+fn shortlist_table(list: Shortlist) -> Text {
+  if list.entries.is_empty() and list.left_out == 0 { return "The searches found no close mark.\n" }
+  var rows: List<List<Text>> = [
+    ["Score", "Match", "Goods", "Status", "Mark", "Register", "Number", "Classes", "Owner"],
+  ]
+  rows.append(list.entries.map(entry => shortlist_row(entry)))
+
+  var text = unicode.format_table(rows, [:right])
+  if list.left_out > 0 {
+    more = list.left_out.with_noun("more close mark", "more close marks")
+    text.add("Not shown: {more}. Raise --top for the rest.\n")
+  }
+
+  text
+}
+
+fn shortlist_row(entry: Entry) -> List<Text> {
+  mark = entry.sighting.mark
+  [
+    "{entry.score}",
+    if entry.is_conflict {
+      "CONFLICT"
+    } else if entry.resemblance == 100 {
+      "exact"
+    } else {
+      "{entry.resemblance}%"
+    },
+    entry.goods.name,
+    mark.status,
+    mark.name,
+    entry.sighting.register.name,
+    mark.number,
+    mark.classes.map(class => "{class}").join(","),
+    mark.owner else "",
+  ]
+}
+
+fn coverage_summary(finding: Finding) -> Text {
+  checked = finding.variation_count - finding.gaps.size
+  var text = "Variations checked at both registers: {checked} of {finding.variation_count}.\n"
+  if finding.gaps.any(gap => gap.key == finding.candidate.key) {
+    text.add("WARNING: the name's own spelling wasn't checked, so an exact match may be missing.\n")
+  }
+
+  for reasons, gaps in finding.gaps.group_by(gap => gap.reasons) {
+    why = reasons.map(((register, status)) => "{register.name}: {status_text(status)}").join("; ")
+    text.add("Not checked ({why}):\n{fill_lines(gaps.map(gap => gap.key))}")
+  }
+
+  text
+}
+
+table status_text(status: Status) -> Str {
+  :checked      => "checked"
+  :capped       => "results capped"
+  :failed       => "search failed"
+  :not_searched => "not searched"
+}
+
+// Puts as many words on each indented line as will fit.
+fn fill_lines(words: [Text]) -> Text {
+  var text = "", line = " "
+  for word in words {
+    if line != " " and unicode.display_width(line) + 1 + unicode.display_width(word) > page_width {
+      text.add("{line}\n")
+      line = " "
+    }
+
+    line.add(" {word}")
+  }
+
+  "{text}{line}\n"
+}
+
+fn search_log(survey: Survey) -> Text {
+  rows = survey.attempts.map(attempt => {
+    row: List<Text> = [attempt.search.kind.name, attempt.search.text, outcome_text(attempt.outcome)]
+    row
+  })
+
+  heading = "== Searches of the {survey.register.name} register =="
+  "{heading}\n{unicode.format_table(rows, [])}{ending_text(survey.ending)}"
+}
+
+fn outcome_text(outcome: Outcome) -> Text {
+  match outcome {
+    :full(marks) => "full: {marks.size.with_noun("mark", "marks")}"
+    :capped(page) => "capped: {page.marks.size} of {page.total}"
+    :rejected => "rejected by the register"
+    :failed(reason) => "failed: {reason}"
+  }
+}
+
+fn ending_text(ending: Ending) -> Text {
+  match ending {
+    :finished => ""
+    :out_of_requests => "Stopped: no requests were left.\n"
+    :kept_failing => "Stopped: the register kept failing.\n"
+    :told_to_wait(wait) => "Stopped: the register asked for a wait of {wait}.\n"
+  }
+}
