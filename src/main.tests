@@ -10,11 +10,17 @@ with scenarios
 
 // ## The fake registers
 
-shared type Registers { national: List<Mark> = [], international: List<Mark> = [], cap: Int = 2 }
+shared type Registers {
+  national: List<Mark> = [],
+  international: List<Mark> = [],
+  cap: Int = 2,
+  requests: Map<Text, Int> = Map(),
+}
 
 Registers is Peers {
   fn respond(edit self, request: PeerRequest) -> FakeResponse {
     expect request.route == ["GET", "marks"] and request.query.size == 1
+    @requests.increment(request.peer)
     held = if request.peer == "national" { @national } else { @international }
     found = held.filter(each => {
       key = each.name.lower_ascii().replace(" ", "").replace("-", "")
@@ -120,5 +126,59 @@ test "a mistake in the input is explained before any request is spent" {
     run = run_command(arguments)
     expect run.exit_code == 2 and run.stdout == "" and run.stderr.contains(message)
     expect since.outgoing_calls("GET").is_empty()
+  })
+}
+
+// Checks a report against the marks that the registers really hold, with none of the program's
+// own reasoning. Each of them is a variation of Kwik, and one is an exact match.
+fn check_report(run: CommandResult) {
+  rows = run.stdout.lines().filter(line => line.ends_with("Acme"))
+  unchecked =
+    run.stdout.lines().filter(line => line.starts_with("  ") and not line.ends_with("Acme"))
+  for held in Peers.national + Peers.international {
+    times_listed = rows.count(row => row.words().has(held.number))
+    is_admitted = unchecked.any(line => line.words().has(held.name))
+    expect times_listed == 1 or (times_listed == 0 and is_admitted)
+  }
+
+  expect rows.find_where(row => row.contains(" W3 ")) is none | some(0)
+  expect run.exit_code == if unchecked.is_empty() { 0 } else { 1 }
+}
+
+fn crowded_registers() -> Registers {
+  Registers {
+    national: [mark("N1", "quik"), mark("N2", "kwyk"), mark("N3", "cwik"), mark("N4", "kwik", [9])],
+    international: [
+      mark("W1", "kwick"),
+      mark("W2", "quyk"),
+      mark("W3", "kwik"),
+      mark("W4", "kwic"),
+    ],
+  }
+}
+
+test "whatever the caps and allowances, a mark is either listed once or admitted to be unchecked"
+    with Peers = crowded_registers() {
+  with_registers(() => {
+    Peers.cap = each(0, 1, 2, 9)
+    allowed = each(1, 3, 20)
+    check_report(
+      run_screen("--national-requests {allowed} --international-requests {allowed} Kwik")
+    )
+    expect Peers.requests.all((_, count) => count <= allowed)
+  })
+}
+
+test "whichever calls fail, a mark is either listed once or admitted to be unchecked"
+    with Peers = crowded_registers() {
+  with_registers(() => {
+    set_peer("national", :flaky(30))
+    set_peer("international", :flaky(30))
+    run = simulate(
+      only: [],
+      () => run_screen("--national-requests 8 --international-requests 8 Kwik"),
+    )
+    check_report(run)
+    expect Peers.requests.all((_, count) => count <= 8)
   })
 }
