@@ -9,14 +9,14 @@ const longest_substring = 8
 
 const max_tries_of_a_search = 2
 
-// Returns none once no search could check anything more.
+// Returns none once no search is worth a request.
 pub fn next_search(variations: [Variation], attempts: [Attempt], requests_left: Int) -> Search? {
   open = variations.filter(v => coverage.status(v.key, attempts) is not :checked)
 
   // An exact match matters most, so the names' own spellings come first, and a request is kept back
   // for each one's narrowest search.
   own_keys = Set.of(open.filter_map(v => {
-    if v.changes == 0 and is_worth_trying(narrowest(v.key), attempts) { v.key } else { none }
+    if v.changes == 0 and not is_used_up(narrowest(v.key), attempts) { v.key } else { none }
   })).keys()
 
   if own_keys.first() is some(key) and requests_left <= own_keys.size { return narrowest(key) }
@@ -35,14 +35,20 @@ pub fn next_search(variations: [Variation], attempts: [Attempt], requests_left: 
     }
   }
 
-  best
+  // Even if a name can't be checked, the part of the results that comes back may hold its match.
+  best else own_keys.first().map(key => narrowest(key))
 }
 
 fn narrowest(key: Str) -> Search { Search { kind: :prefix, text: key } }
 
 fn is_worth_trying(search: Search, attempts: [Attempt]) -> Bool {
   is_too_wide = attempts.any(a => a.outcome is :capped(_) | :rejected and search.includes(a.search))
-  not is_too_wide and attempts.count(a => a.search == search) < max_tries_of_a_search
+  not is_too_wide and not is_used_up(search, attempts)
+}
+
+fn is_used_up(search: Search, attempts: [Attempt]) -> Bool {
+  was_answered = attempts.any(a => a.search == search and a.outcome is not :failed(_))
+  was_answered or attempts.count(a => a.search == search) >= max_tries_of_a_search
 }
 
 // Returns each search that covers any of the variations, with the total weight of those it covers.

@@ -41,6 +41,16 @@ test "with one request for each name, each goes to a name's own spelling" {
   expect plan(variations, [], 5, 2).map(a => a.search) == [prefix("kwiklite"), prefix("lumo")]
 }
 
+test "a name's own spelling is searched for even when that's sure to be capped" {
+  variations = candidate("Lumos").variations(0) + candidate("Lumo").variations(0)
+  attempts = plan(variations, ["lumo", "lumosa", "lumosi"], 1, 2)
+  expect attempts.map(a => a.search) == [prefix("lumos"), prefix("lumo")]
+  expect attempts[1].marks()[0].name == "lumo"
+
+  // The same goes when there are requests to spare.
+  expect next_search(variations, attempts[..1], 20) == prefix("lumo")
+}
+
 test "a search that fails is tried once more, and then another is chosen" {
   variations = candidate("Kodama").variations(2)
   failed = Attempt { search: substring("odama"), outcome: :failed("503") }

@@ -79,7 +79,7 @@ pub fn Attempt.marks(self) -> [Mark] {
 pub data Survey { register: Register, attempts: List<Attempt>, ending: Ending = :finished }
 
 pub type Ending =
-  | finished  // No search could have checked anything more.
+  | finished  // No other search was worth a request.
   | out_of_requests
   | kept_failing
   | told_to_wait(Duration)
