@@ -9,13 +9,41 @@ pub data Sighting { register: Register, mark: Mark, wording: Wording }
 
 // Returns every mark that any search returned, whether or not it returned in full.
 pub fn sightings(surveys: [Survey]) -> List<Sighting> {
-  var seen = List<Sighting>()
-  for survey in surveys {
-    for attempt in survey.attempts {
-      for mark in attempt.marks() {
-        seen.push(Sighting { register: survey.register, mark, wording: Wording.of(mark.name) })
+  claim every survey in surveys {
+    every attempt in survey.attempts {
+      match attempt.outcome {
+        :full(marks) => has_each(result, survey.register, marks)
+        :capped(page) => has_each(result, survey.register, page.marks)
+        :rejected | :failed(_) => true
       }
     }
+  }
+
+  var seen = List<Sighting>()
+  for done, survey in surveys {
+    invariant every s in surveys[..done] {
+      every a in s.attempts { has_each(seen, s.register, a.marks()) }
+    }
+
+    seen.append(sightings_at(survey))
+  }
+
+  seen
+}
+
+spec fn has_each(seen: [Sighting], register: Register, marks: [Mark]) -> Bool {
+  every mark in marks {
+    any sighting in seen { sighting.register == register and sighting.mark == mark }
+  }
+}
+
+fn sightings_at(survey: Survey) -> List<Sighting> {
+  claim every attempt in survey.attempts { has_each(result, survey.register, attempt.marks()) }
+
+  var seen = List<Sighting>()
+  for attempt in survey.attempts {
+    seen.append(attempt.marks()
+      .map(mark => Sighting { register: survey.register, mark, wording: Wording.of(mark.name) }))
   }
 
   seen
