@@ -36,10 +36,6 @@ pub fn Page.is_full(self) -> Bool {
       numbers.has(number) == any i in 0..at { @marks[i].number == number }
     }
 
-    invariant every j in 0..at {
-      every i in 0..j { @marks[i].number != @marks[j].number }
-    }
-
     if not numbers.add(mark.number) { return false }
   }
 

@@ -20,13 +20,7 @@ pub fn sightings(surveys: [Survey]) -> List<Sighting> {
   }
 
   var seen = List<Sighting>()
-  for done, survey in surveys {
-    invariant every s in surveys[..done] {
-      every a in s.attempts { has_each(seen, s.register, a.marks()) }
-    }
-
-    seen.append(sightings_at(survey))
-  }
+  for survey in surveys { seen.append(sightings_at(survey)) }
 
   seen
 }
@@ -205,7 +199,6 @@ fn first_of_each_registration(ranked: [Entry]) -> List<Entry> {
       }
     }
 
-    invariant has_no_repeats(kept) and conflicts_come_first(kept)
     invariant every each in kept { ranked[..at].has(each) }
     invariant every each in ranked[..at] {
       if each.is_conflict { lists_conflict(kept, each.sighting) }

@@ -23,6 +23,7 @@ pub fn run(
   var attempts = List<Attempt>(), failures = 0, pause = 0s
   var ending = Ending.finished
   while planner.next_search(variations, attempts, max_requests - attempts.size) is some(search) {
+    // Each request is recorded as an attempt, even if it fails, so counting those is enough.
     invariant web.Http.send.calls.size <= attempts.size <= max_requests
 
     if reason_to_stop(max_requests - attempts.size, failures, pause) is some(reason) {
