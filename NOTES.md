@@ -20,5 +20,24 @@
    shortlist.
 4. The same registration appears once for each candidate name, however many searches found it.
 5. A register never gets more requests than the studio allowed, counting those that failed.
-6. A close mark that a register sent is never lost, even if its search was capped or the register
-   failed afterward.
+6. A close mark in an answer that could be read is never lost, even if its search was capped or the
+   register failed afterward. It's listed, or counted among those that `--top` cut.
+
+## Other rules
+- Changes apply to the name's own letters, and don't overlap or build on each other.
+- The names' own spellings are searched first, and a request is kept back for each. After them,
+  variations with fewer changes weigh more.
+- Every mark that's found is compared with every name, whichever name it was searched for.
+- Resemblance is an edit distance, in which a change that the rules allow costs a quarter of any
+  other. A match among other words loses 10 points. A name of four letters or more that's inside
+  the other scores from 65 to 90. A mark under 65 isn't close, and is left off.
+- The score is the resemblance, times 80% for related goods or a mark with no classes, 50% for
+  other goods, and 50% again for a dead mark. Ties go by register, national first, and then by
+  number, as text.
+- A mark is dead if its status is dead, expired, abandoned, cancelled, canceled, withdrawn or
+  refused. Any other status counts as live, including pending.
+- If a registration differs between two answers, the version that ranks higher is listed.
+- A request may take 30 seconds, and its answer 16 MiB. Redirects aren't followed. An answer that
+  has a malformed mark fails as a whole.
+- A search that fails is tried at most once more. After four failures in a row, or a Retry-After of
+  over a minute, that register gets no more requests. A shorter Retry-After is waited out.
