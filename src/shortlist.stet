@@ -69,7 +69,24 @@ const dead_statuses: List<Text> = [
 ]
 
 // A status that we don't know counts as live, since a false alarm costs less than a missed mark.
-fn is_live(mark: Mark) -> Bool { not dead_statuses.has(mark.status.lower_ascii()) }
+fn is_live(mark: Mark) -> Bool {
+  claim result == not is_dead(mark)
+
+  not dead_statuses.has(mark.status.lower_ascii())
+}
+
+// This is NOTES.md's list. It's written out again so that a slip in `dead_statuses` can't change
+// what the claims mean by a conflict.
+spec fn is_dead(mark: Mark) -> Bool {
+  status = mark.status.lower_ascii()
+  status == "dead"
+    or status == "expired"
+    or status == "abandoned"
+    or status == "cancelled"
+    or status == "canceled"
+    or status == "withdrawn"
+    or status == "refused"
+}
 
 const dead_weight = 50
 
@@ -86,7 +103,7 @@ pub data Entry {
 
 spec fn conflicts(candidate: Candidate, seen: Sighting) -> Bool {
   seen.wording.key == candidate.key
-    and is_live(seen.mark)
+    and not is_dead(seen.mark)
     and any own in candidate.classes { seen.mark.classes.has(own) }
 }
 

@@ -26,9 +26,17 @@ test "marks are ranked by resemblance, goods and status, and distant ones are le
   ]) == "exact:100 sound:92 related:80 unlisted:80 dead:50 other:50"
 }
 
-test "a pending or unfamiliar status counts as live" {
-  seen = seen_at(:national, [mark("1", "Kwiklite", [11], each("pending", "opposed", ""))])
-  expect ranked(seen).entries[0].is_conflict
+test "a registered, pending or unfamiliar status counts as live, so no limit cuts its mark" {
+  status = each("registered", "REGISTERED", "live", "pending", "opposed", "", "not expired")
+  seen = seen_at(:national, [mark("1", "Kwiklite", [11], status)])
+  expect ranked(seen, each(0, 20)).entries.map(entry => entry.is_conflict) == [true]
+}
+
+test "a dead mark is listed at half its score, and is no conflict" {
+  status = each("dead", "expired", "abandoned", "cancelled", "canceled", "withdrawn", "refused")
+  marks = [mark("1", "Kwiklite", [11], each(status, status.upper_ascii()))]
+  expect scores(marks) == "1:50"
+  expect not ranked(seen_at(:national, marks)).entries[0].is_conflict
 }
 
 test "a registration that changed between searches is listed once, at its worst" {
