@@ -107,12 +107,18 @@ spec fn conflicts(candidate: Candidate, seen: Sighting) -> Bool {
     and any own in candidate.classes { seen.mark.classes.has(own) }
 }
 
+// The 65 is NOTES.md's, and is written out so that it doesn't move with `least_resemblance`.
+spec fn is_close(candidate: Candidate, seen: Sighting) -> Bool {
+  resemblance.score(candidate, seen.wording) >= 65
+}
+
 spec fn is_same_registration(a: Sighting, b: Sighting) -> Bool {
   a.register == b.register and a.mark.number == b.mark.number
 }
 
 // Returns none if the mark isn't close.
 fn assess(candidate: Candidate, sighting: Sighting, rules: Rules) -> Entry? {
+  claim (result is not none) == is_close(candidate, sighting)
   claim if result is some(entry) {
     entry.sighting == sighting and entry.is_conflict == conflicts(candidate, sighting)
   } else {
@@ -140,8 +146,50 @@ pub fn rank(candidate: Candidate, seen: [Sighting], rules: Rules, top: Size) -> 
     if conflicts(candidate, sighting) { lists_conflict(result.entries, sighting) }
   }
 
+  // Each close registration is listed or counted, once. No other is, and the best are listed.
+  claim any ranking: List<Entry> {
+    is_ranking(ranking, candidate, seen) and is_start_of(result, ranking)
+  }
+
+  // `top` cuts only what doesn't fit, and only conflicts are listed beyond it.
+  claim result.left_out == 0 or result.entries.size >= top
+  claim result.entries.size <= top or every entry in result.entries { entry.is_conflict }
+
   close = assess_all(candidate, seen, rules)
-  cut(first_of_each_registration(in_rank_order(close)), top)
+  ranked = first_of_each_registration(in_rank_order(close))
+
+  // This is the ranking that the claim says exists.
+  prove is_ranking(ranked, candidate, seen)
+  cut(ranked, top)
+}
+
+// Whether these are the close registrations that were seen, each once, with the best first.
+spec fn is_ranking(entries: [Entry], candidate: Candidate, seen: [Sighting]) -> Bool {
+  has_no_repeats(entries)
+    and is_best_first(entries)
+    and (every entry in entries {
+      seen.has(entry.sighting) and is_close(candidate, entry.sighting)
+    })
+    and every sighting in seen {
+      if is_close(candidate, sighting) { lists(entries, sighting) }
+    }
+}
+
+// Whether the list shows the first of these entries, and counts the rest.
+spec fn is_start_of(list: Shortlist, entries: [Entry]) -> Bool {
+  list.entries.size + list.left_out == entries.size and list.entries == entries[..list.entries.size]
+}
+
+spec fn is_best_first(entries: [Entry]) -> Bool {
+  conflicts_come_first(entries) and every j in 0..entries.size {
+    every i in 0..j {
+      entries[i].is_conflict or entries[i].score >= entries[j].score
+    }
+  }
+}
+
+spec fn lists(entries: [Entry], sighting: Sighting) -> Bool {
+  any entry in entries { is_same_registration(entry.sighting, sighting) }
 }
 
 spec fn has_no_repeats(entries: [Entry]) -> Bool {
@@ -176,6 +224,14 @@ fn assess_all(candidate: Candidate, seen: [Sighting], rules: Rules) -> List<Entr
     if conflicts(candidate, sighting) { lists_conflict(result, sighting) }
   }
 
+  claim every entry in result {
+    seen.has(entry.sighting) and is_close(candidate, entry.sighting)
+  }
+
+  claim every sighting in seen {
+    if is_close(candidate, sighting) { lists(result, sighting) }
+  }
+
   var close = List<Entry>()
   for sighting in seen {
     if assess(candidate, sighting, rules) is some(entry) { close.push(entry) }
@@ -185,7 +241,7 @@ fn assess_all(candidate: Candidate, seen: [Sighting], rules: Rules) -> List<Entr
 }
 
 fn in_rank_order(entries: [Entry]) -> List<Entry> {
-  claim conflicts_come_first(result)
+  claim is_best_first(result)
   claim is_permutation(result, entries)
 
   // The last two keys make the order the same whichever searches found the marks.
@@ -201,9 +257,10 @@ fn in_rank_order(entries: [Entry]) -> List<Entry> {
 
 // If a registration changed between two searches, this keeps the version that ranks higher.
 fn first_of_each_registration(ranked: [Entry]) -> List<Entry> {
-  proved require conflicts_come_first(ranked)
-  claim has_no_repeats(result) and conflicts_come_first(result)
+  proved require is_best_first(ranked)
+  claim has_no_repeats(result) and is_best_first(result)
   claim every entry in result { ranked.has(entry) }
+  claim every entry in ranked { lists(result, entry.sighting) }
   claim every entry in ranked {
     if entry.is_conflict { lists_conflict(result, entry.sighting) }
   }
@@ -217,6 +274,7 @@ fn first_of_each_registration(ranked: [Entry]) -> List<Entry> {
     }
 
     invariant every each in kept { ranked[..at].has(each) }
+    invariant every each in ranked[..at] { lists(kept, each.sighting) }
     invariant every each in ranked[..at] {
       if each.is_conflict { lists_conflict(kept, each.sighting) }
     }
@@ -231,6 +289,8 @@ fn cut(take entries: List<Entry>, top: Size) -> Shortlist {
   proved require conflicts_come_first(entries)
   claim result.entries.size + result.left_out == (old entries).size
   claim result.entries == (old entries)[..result.entries.size]
+  claim result.left_out == 0 or result.entries.size >= top
+  claim result.entries.size <= top or every entry in result.entries { entry.is_conflict }
   claim every entry in old entries {
     if entry.is_conflict { result.entries.has(entry) }
   }

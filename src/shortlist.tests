@@ -1,4 +1,4 @@
-import ./samples { candidate, mark, prefix, studio_rules }
+import ./samples { Word, candidate, spell, mark, prefix, studio_rules }
 import ./searches { Attempt, Page }
 
 fn seen_at(register: Register, marks: [Mark]) -> List<Sighting> {
@@ -69,4 +69,31 @@ test "the marks of a capped search are kept" {
   ]
   seen = sightings([Survey { register: :national, attempts }])
   expect seen.map(sighting => sighting.mark.number) == ["1", "2"]
+}
+
+test "a mark that resembles the name by 65 is listed or counted, and one by 64 is neither" {
+  close = mark("close", "Kwiklite".repeat(26))
+  distant = mark("distant", "Kwiklytezone")
+  expect resemblance.score(candidate("Kwiklite"), Wording.of(close.name)) == 65
+  expect resemblance.score(candidate("Kwiklite"), Wording.of(distant.name)) == 64
+  expect scores([distant, close]) == "close:65"
+  expect ranked(seen_at(:national, [distant, close]), 0).left_out == 1
+}
+
+test "it's the resemblance that makes a mark close, however low its score" {
+  expect scores([mark("1", "Kwik", [25], "dead")]) == "1:19"
+}
+
+test "a variation of the name is always close" (word: Word) {
+  name = candidate(spell(word))
+  marks = name.variations(6).map(variation => mark(variation.key, variation.key, [25], "dead"))
+  list = rank(name, seen_at(:national, marks), studio_rules(), 2)
+  expect list.entries.size + list.left_out == marks.size
+}
+
+test "ties go by register, and then by number as text" {
+  marks = [mark("9", "Kwiklyte"), mark("10", "Kwiklyte")]
+  entries = ranked(seen_at(:international, marks) + seen_at(:national, marks)).entries
+  expect entries.map(entry => "{entry.sighting.register.name} {entry.sighting.mark.number}")
+    == ["national 10", "national 9", "international 10", "international 9"]
 }
