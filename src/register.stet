@@ -16,7 +16,12 @@ pub data Reply { outcome: Outcome, retry_after: Duration? = none }
 pub fn Connection.search(self, search: Search) -> Reply {
   claim web.Http.send.calls.size <= 1
 
-  // A request on a connection that's kept open may be sent again unseen, so none is kept.
+  // One send could still be several requests: a redirect makes another, and one that's lost on a
+  // connection that was kept open is sent again unseen.
+  claim before web.Http.send(_, _, request) {
+    request.max_redirects == 0 and request.headers.has(("connection", "close"))
+  }
+
   call = web.Request {
     headers: [("accept", "application/json"), ("connection", "close")],
     decompress: true,

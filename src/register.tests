@@ -22,6 +22,12 @@ test "the kind of search names the parameter, and its text is encoded" {
   ]
 }
 
+test "a request asks for its connection to be closed, so that it can't be sent again unseen" {
+  var http = web.FakeHttp { replies: [web.reply(500)] }
+  with Http = edit http { _ = at("https://register.example").search(prefix("kwi")) }
+  expect http.sent[0].header("connection") == "close"
+}
+
 test "the total tells a full answer from a capped one" {
   marks: List<searches.Mark> = [mark("7", "Kwik")]
   expect answer("\{\"total\":1,\"marks\":{one_mark}\}") == :full(marks)
