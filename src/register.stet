@@ -1,6 +1,6 @@
 // Calls a register over HTTP. This is the only module that knows their protocol.
 import web
-import ./searches { Outcome, Page, Search }
+import ./searches { Outcome, Page, Search, is_whole }
 
 // The client has no retries of its own, since each request has to be counted against the allowance.
 pub type Connection { api: web.Client }
@@ -22,6 +22,14 @@ pub fn Connection.search(self, search: Search) -> Reply {
     request.max_redirects == 0 and request.headers.has(("connection", "close"))
   }
 
+  // The outcome is what the register answered.
+  claim any web.Client.send(_, _, _) returned sent {
+    match sent {
+      :response(response) => is_reading_of(result.outcome, response)
+      else => result.outcome is :failed(_)
+    }
+  }
+
   call = web.Request {
     headers: [("accept", "application/json"), ("connection", "close")],
     decompress: true,
@@ -35,6 +43,19 @@ pub fn Connection.search(self, search: Search) -> Reply {
   match @api.send(path, call) {
     :response(response) => read_reply(response)
     other => Reply { outcome: :failed(other.describe()) }
+  }
+}
+
+// Only a 200 that could be read has marks, and it has all that were read.
+spec fn is_reading_of(outcome: Outcome, response: web.Response) -> Bool {
+  match response.status {
+    200 => (outcome is :failed(_) and web.Response.parse_json<Page> failed _)
+      or any web.Response.parse_json<Page>(read) returned page {
+        identical(read, response)
+          and outcome == if is_whole(page) { :full(page.marks) } else { :capped(page) }
+      }
+    400 | 422 => outcome is :rejected
+    else => outcome is :failed(_)
   }
 }
 

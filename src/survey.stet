@@ -20,6 +20,19 @@ pub fn run(
 ) -> Survey {
   claim web.Http.send.calls.size <= max_requests
 
+  // The attempts are what this register was asked and what it answered, with none lost or made up.
+  claim result.register == register
+  claim before Connection.search(asked, _) { identical(asked, connection) }
+  claim every Connection.search(_, search) returned reply {
+    result.attempts.has(Attempt { search, outcome: reply.outcome })
+  }
+
+  claim every attempt in result.attempts {
+    any Connection.search(_, search) returned reply {
+      attempt.search == search and attempt.outcome == reply.outcome
+    }
+  }
+
   var attempts = List<Attempt>(), failures = 0, pause = 0s
   var ending = Ending.finished
   while planner.next_search(variations, attempts, max_requests - attempts.size) is some(search) {

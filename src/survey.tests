@@ -41,3 +41,10 @@ test "a long Retry-After ends the survey" {
   survey = survey_with([busy("3600"), empty()])
   expect survey.attempts.size == 1 and survey.ending == :told_to_wait(1h)
 }
+
+test "what a register answered is kept when it goes on to fail" {
+  one_of_nine = `{"total":9,"marks":[{"number":"7","name":"Kodama","status":"live","classes":[]}]}`
+  survey = survey_with([web.reply(200, one_of_nine)])
+  expect survey.ending == :kept_failing
+    and survey.attempts[0].marks().map(m => m.name) == ["Kodama"]
+}
