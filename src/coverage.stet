@@ -32,6 +32,11 @@ pub fn gaps(variations: [Variation], surveys: [Survey]) -> List<Gap> {
     .map(v => v.key)
     .filter(key => any s in surveys { not is_checked(key, s.attempts) })
 
+  // A gap names just the registers that didn't check it.
+  claim every gap in result {
+    gap.reasons.map(reason => reason.0) == unchecked_at(gap.key, surveys)
+  }
+
   var found = List<Gap>()
   for variation in variations {
     reasons = reasons_unchecked(variation.key, surveys)
@@ -41,7 +46,12 @@ pub fn gaps(variations: [Variation], surveys: [Survey]) -> List<Gap> {
   found
 }
 
+spec fn unchecked_at(key: Str, surveys: [Survey]) -> [Register] {
+  surveys.filter(survey => not is_checked(key, survey.attempts)).map(survey => survey.register)
+}
+
 fn reasons_unchecked(key: Str, surveys: [Survey]) -> List<(Register, Status)> {
+  claim result.map(reason => reason.0) == unchecked_at(key, surveys)
   claim result.is_empty() == every survey in surveys { is_checked(key, survey.attempts) }
 
   var reasons = List<(Register, Status)>()

@@ -12,6 +12,8 @@ pub type Wording {
 }
 
 pub fn Wording.of(name: Str) -> Wording {
+  claim result.key == names.key(name)
+
   var letters = List<Char>(), word_edges: List<Int> = [0]
   for word in names.words(name) {
     letters.append(word.char_list())

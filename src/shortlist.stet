@@ -19,6 +19,11 @@ pub fn sightings(surveys: [Survey]) -> List<Sighting> {
     }
   }
 
+  // None is made up, or put down to the wrong register.
+  claim every sighting in result {
+    any survey in surveys { is_from(sighting, survey) }
+  }
+
   var seen = List<Sighting>()
   for survey in surveys { seen.append(sightings_at(survey)) }
 
@@ -31,7 +36,14 @@ spec fn has_each(seen: [Sighting], register: Register, marks: [Mark]) -> Bool {
   }
 }
 
+spec fn is_from(sighting: Sighting, survey: Survey) -> Bool {
+  sighting.register == survey.register
+    and sighting.wording == Wording.of(sighting.mark.name)
+    and any attempt in survey.attempts { attempt.marks().has(sighting.mark) }
+}
+
 fn sightings_at(survey: Survey) -> List<Sighting> {
+  claim every sighting in result { is_from(sighting, survey) }
   claim every attempt in survey.attempts { has_each(result, survey.register, attempt.marks()) }
 
   var seen = List<Sighting>()

@@ -9,9 +9,13 @@ pub type Candidate {
   pub readonly letters: List<Char>,  // the key's
   pub readonly swaps: List<Swap>,
 } where key != ""
+  claim @key == names.key(@name)
 
 // Returns none if the name has no letter or digit to search for.
 pub fn Candidate.of(name: Str, classes: [Class], rules: Rules) -> Candidate? {
+  claim (result is none) == (names.key(name) == "")
+  claim if result is some(candidate) { candidate.name == name and candidate.classes == classes }
+
   key = names.key(name)
   if key == "" { return none }
   letters = key.char_list()
@@ -27,10 +31,17 @@ type Stem { text: Text, next: Size }
 // Returns each key that up to `max_changes` swaps make of the name, once, with the nearest first.
 // Swaps don't overlap, and apply only to the name's own letters, never to another swap's result.
 pub fn Candidate.variations(self, max_changes: Size) -> List<Variation> {
-  var fewest_changes = Map<Text, Int>()
+  // Were the name's own spelling left out, it could go unsearched with no gap to show for it.
+  claim result.has(Variation { key: @key, changes: 0 })
+
+  var fewest_changes = Map<Text, Int>.of_pairs([(@key, 0)])
   var stems = Set.of([Stem { text: "", next: 0 }]), changes = 0
   while not stems.is_empty() {
+    invariant fewest_changes.get(@key) == 0
+
     for stem in stems {
+      invariant fewest_changes.get(@key) == 0
+
       _ = fewest_changes.get_or_insert(stem.text + Text.from_chars(@letters[stem.next..]), changes)
     }
 
