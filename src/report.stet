@@ -1,6 +1,7 @@
 // The report for the lawyer: each name's shortlist and unchecked variations, and then the searches.
 import printf
 import unicode
+import ./containing
 import ./coverage { Gap, Status }
 import ./searches { Ending, Outcome, Survey }
 import ./shortlist { Entry, Shortlist }
@@ -16,12 +17,18 @@ pub data Finding {
 }
 
 pub fn render(findings: [Finding], surveys: [Survey]) -> Text {
-  (findings.map(finding => name_section(finding)) + surveys.map(survey => search_log(survey))).join(
-    "\n"
-  )
+  claim every finding in findings { result.contains(name_section(finding)) }
+
+  sections =
+    findings.map(finding => name_section(finding)) + surveys.map(survey => search_log(survey))
+  proof containing.joined(sections.map(section => section.bytes), "\n")
+  sections.join("\n")
 }
 
 fn name_section(finding: Finding) -> Text {
+  claim result.starts_with("== {printf.replace_control_chars(finding.candidate.name)}, in ")
+  claim result.ends_with(" ==\n{shortlist_table(finding.shortlist)}\n{coverage_summary(finding)}")
+
   name = printf.replace_control_chars(finding.candidate.name)
   classes = finding.candidate.classes.map(class => "{class}").join(", ")
   noun = if finding.candidate.classes.size == 1 { "class" } else { "classes" }
@@ -30,6 +37,18 @@ fn name_section(finding: Finding) -> Text {
 }
 
 fn shortlist_table(list: Shortlist) -> Text {
+  // Below the column titles, each entry has a row, in order. What was cut is counted after them.
+  claim (list.entries.is_empty() and list.left_out == 0)
+    or any unicode.format_table(rows, _) returned table {
+      rows.size == 1 + list.entries.size
+        and (every at, entry in list.entries { is_row_of(rows[1 + at], entry) })
+        and result.starts_with(table)
+    }
+
+  claim if list.left_out > 0 {
+    result.contains("Not shown: {list.left_out.with_noun("more close mark", "more close marks")}.")
+  }
+
   if list.entries.is_empty() and list.left_out == 0 { return "The searches found no close mark.\n" }
   var rows: List<List<Text>> = [
     ["Score", "Match", "Goods", "Status", "Mark", "Register", "Number", "Classes", "Owner"],
@@ -45,7 +64,17 @@ fn shortlist_table(list: Shortlist) -> Text {
   text
 }
 
+spec fn is_row_of(row: [Text], entry: Entry) -> Bool {
+  row.size == 9
+    and (row[1] == "CONFLICT") == entry.is_conflict
+    and row[4] == entry.sighting.mark.name
+    and row[5] == entry.sighting.register.name
+    and row[6] == entry.sighting.mark.number
+}
+
 fn shortlist_row(entry: Entry) -> List<Text> {
+  claim is_row_of(result, entry)
+
   mark = entry.sighting.mark
   [
     "{entry.score}",
@@ -67,15 +96,31 @@ fn shortlist_row(entry: Entry) -> List<Text> {
 }
 
 fn coverage_summary(finding: Finding) -> Text {
+  claim result.starts_with(
+    "Variations checked at both registers: {finding.variation_count - finding.gaps.size} of {finding.variation_count}."
+  )
+  claim every gap in finding.gaps { has_word(result, gap.key) }
+
   checked = finding.variation_count - finding.gaps.size
   var text = "Variations checked at both registers: {checked} of {finding.variation_count}.\n"
   if finding.gaps.any(gap => gap.key == finding.candidate.key) {
     text.add("WARNING: the name's own spelling wasn't checked, so an exact match may be missing.\n")
   }
 
-  for reasons, gaps in finding.gaps.group_by(gap => gap.reasons) {
+  groups = finding.gaps.group_by(gap => gap.reasons)
+  prove every gap in finding.gaps { groups.get(gap.reasons) is some(group) and group.has(gap) }
+  for reasons, gaps in groups {
+    invariant every gap in finding.gaps { _rest.has(gap.reasons) or has_word(text, gap.key) }
+
     why = reasons.map(((register, status)) => "{register.name}: {status_text(status)}").join("; ")
-    text.add("Not checked ({why}):\n{fill_lines(gaps.map(gap => gap.key))}")
+    spec before = text
+    lines = fill_lines(gaps.map(gap => gap.key))
+    prove every gap in gaps { has_word(lines, gap.key) }
+    text.add("Not checked ({why}):\n{lines}")
+    prove every gap in gaps { has_word(text, gap.key) }
+    prove every gap in finding.gaps {
+      if has_word(before, gap.key) { has_word(text, gap.key) }
+    }
   }
 
   text
@@ -88,8 +133,15 @@ table status_text(status: Status) -> Str {
   :not_searched => "not searched"
 }
 
+// Whether the word stands on its own in the text, and isn't just part of a longer one.
+spec fn has_word(text: [u8], word: [u8]) -> Bool {
+  text.contains([' '] + word + [' ']) or text.contains([' '] + word + ['\n'])
+}
+
 // Puts as many words on each indented line as will fit.
 fn fill_lines(words: [Text]) -> Text {
+  claim every word in words { has_word(result, word) }
+
   var text = "", line = " "
   for word in words {
     if line != " " and unicode.display_width(line) + 1 + unicode.display_width(word) > page_width {
