@@ -8,10 +8,12 @@ import io
 import settings
 import system
 import tasks
+import web
 import ./coverage
 import ./register { Connection }
 import ./report { Finding }
 import ./rules { Class, Rules }
+import ./searches { Survey }
 import ./shortlist
 import ./survey
 import ./variations { Candidate }
@@ -42,6 +44,11 @@ type Job {
 type BadInput { message: Text }
 
 fn prepare(options: Options) -> Job {
+  claim if succeeds {
+    result.candidates.map(candidate => candidate.name) == options.names
+      and every candidate in result.candidates { candidate.classes == options.classes }
+  }
+
   rules_text = io.read(options.rules.path()) catch e { fail BadInput { message: "{e}" } }
   studio_rules = rules.parse(rules_text) catch e {
     fail BadInput { message: "{options.rules.text()}: {e}" }
@@ -66,6 +73,32 @@ fn connect() -> (Connection, Connection) {
 
 // Returns the report, and whether every variation was checked.
 fn screen(job: Job, options: Options) -> (Text, Bool) {
+  // Each register is surveyed once, within its own allowance, and nothing else sends a request.
+  claim survey.run(:national).calls.size <= 1 and survey.run(:international).calls.size <= 1
+  claim never uses web.Http except [survey.run]
+  claim before survey.run(register, connection, _, allowed) {
+    match register {
+      :national => identical(connection, job.national) and allowed == options.national_requests
+      :international =>
+        identical(connection, job.international) and allowed == options.international_requests
+    }
+  }
+
+  // The report has a finding for each name, made from what both registers answered.
+  claim before report.render(findings, surveys) {
+    surveys is [national, international]
+      and survey.run(:national) returned national
+      and survey.run(:international) returned international
+      and findings.size == job.candidates.size
+      and every at, candidate in job.candidates {
+        is_finding_for(findings[at], candidate, surveys, job.rules, options)
+      }
+  }
+
+  claim any report.render(findings, _) returned text {
+    result == (text, every finding in findings { finding.gaps.is_empty() })
+  }
+
   // The names are planned together, since one search may serve several.
   variations_by_name = job.candidates.map(candidate => candidate.variations(options.changes))
   wanted = variations_by_name.flat_map(list => list)
@@ -89,7 +122,38 @@ fn screen(job: Job, options: Options) -> (Text, Bool) {
   (report.render(findings, surveys), findings.all(finding => finding.gaps.is_empty()))
 }
 
+spec fn is_finding_for(
+  finding: Finding,
+  candidate: Candidate,
+  surveys: [Survey],
+  studio_rules: Rules,
+  options: Options,
+) -> Bool {
+  wanted = candidate.variations(options.changes)
+  finding.candidate == candidate
+    and finding.shortlist
+      == shortlist.rank(candidate, shortlist.sightings(surveys), studio_rules, options.top)
+    and finding.variation_count == wanted.size
+    and finding.gaps == coverage.gaps(wanted, surveys)
+}
+
 fn main() -> u8 {
+  // The names are screened at most once, and as the command line asked.
+  claim screen.calls.size <= 1
+  claim never uses web.Http except [screen]
+  claim before screen(job, options) {
+    cli.read<Options> returned options and any prepare(prepared) returned ready {
+      identical(prepared, options) and identical(ready, job)
+    }
+  }
+
+  claim screen called or cli.read<Options> failed _ or prepare failed _
+
+  // It prints just the report, or gives 3 if it can't. A report with any gap never gives 0.
+  claim (result == 3 and io.write_stdout failed _) or every screen(_, _) returned outcome {
+    io.printed() == outcome.0.bytes and result == if outcome.1 { 0 } else { 1 }
+  }
+
   options = cli.read<Options>("tooclose") catch e { return cli.report(e) }
   job = prepare(options) catch e {
     return io.report(2, "tooclose: {system.unquoted_line(e.message)}")

@@ -88,6 +88,67 @@ test "a registration that's close to two names is listed under each" {
   with_registers(() => { expect run_screen("Kodama Codama").stdout.count(" N2 ") == 2 })
 }
 
+// Returns the part of a report that's about one name.
+fn section_of(name: Str, run: CommandResult) -> Text {
+  from_heading = run.stdout.cut_text("== {name}, in ").1 else panic("{name} has no section")
+  from_heading.cut_text("\n== ").0
+}
+
+fn rows_of(section: Str) -> List<Text> {
+  section.lines().filter(line => line.ends_with("Acme")).map(line => line.words().list().join(" "))
+}
+
+test "each name has its own rows and gaps, from both registers" {
+  with_registers(() => {
+    names = each("Kodama Lumo", "Lumo Kodama")
+    run = run_screen("--national-requests 2 {names}")
+    expect rows_of(section_of("Kodama", run)) == [
+      "100 CONFLICT same live KO-DAMA national N2 11 Acme",
+      "50 exact other live Kodama international W1 25 Acme",
+    ]
+    expect section_of("Kodama", run)
+      .ends_with("1 of 3.\nNot checked (national: not searched):\n  codama ckodama\n")
+    expect rows_of(section_of("Lumo", run))
+      == ["100 CONFLICT same live Lumo international W2 11 Acme"]
+    expect section_of("Lumo", run).ends_with("both registers: 1 of 1.\n")
+    expect run.exit_code == 1
+  })
+}
+
+test "--top says how many marks are listed, 20 by default, and the rest are counted" {
+  with_registers(() => {
+    Peers.national = List.filled_by(30, n => mark("N{n}", "Lumo", [25]))
+    Peers.cap = 30
+    (option, listed) =
+      each(("--top 0", 1), ("--top 3", 3), ("", 20), ("--top 25", 25), ("--top 31", 31))
+    section = section_of("Lumo", run_screen("{option} Lumo"))
+    expect rows_of(section).size == listed and rows_of(section)[0].contains("CONFLICT")
+    expect section.contains("Not shown: {31 - listed} more") == (listed < 31)
+  })
+}
+
+test "--changes says how far the variations go, 2 by default" {
+  with_registers(() => {
+    (option, count) = each(("--changes 0", 1), ("--changes 1", 7), ("", 18), ("--changes 3", 24))
+    expect run_screen("{option} Kwik").stdout.contains("both registers: {count} of {count}.")
+  })
+}
+
+test "each register has its own allowance, 20 by default" {
+  with_registers(() => {
+    set_peer("national", :status(400))
+    set_peer("international", :status(400))
+    (option, national, international) =
+      each(("--national-requests 3", 3, 20), ("--international-requests 25", 20, 25))
+    since = checkpoint()
+    run = run_screen("{option} Kwiklite")
+    expect since.outgoing_calls("GET /marks").size == national + international
+    (_, logs) = run.stdout.cut_text("== Searches of the national")
+    (national_log, _) = (logs else "").cut_text("== Searches of the international")
+    expect national_log.count("rejected") == national
+  })
+}
+
 test "when the requests run out, the rest is reported as unchecked" {
   with_registers(() => {
     since = checkpoint()
@@ -121,6 +182,7 @@ test "a mistake in the input is explained before any request is spent" {
       ("--rules gone.json --class 11 Kodama", "no such file"),
       ("--rules bad.json --class 11 Kodama", "needs at least two spellings"),
       ("NATIONAL_REGISTER_URL= --rules rules.json --class 11 Kodama", "NATIONAL_REGISTER_URL"),
+      ("INTERNATIONAL_REGISTER_URL= --rules rules.json --class 11 Kodama", "INTERNATIONAL_REG"),
     )
     since = checkpoint()
     run = run_command(arguments)
