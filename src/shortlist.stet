@@ -1,4 +1,5 @@
 // Ranks the marks that were found against one candidate, by resemblance and related goods.
+import ./names
 import ./resemblance { Percent, Wording }
 import ./rules { Rules }
 import ./searches { Mark, Register, Survey }
@@ -310,4 +311,54 @@ fn cut(take entries: List<Entry>, top: Size) -> Shortlist {
   count = entries.size
   entries.truncate(max(top, entries.find_where(entry => not entry.is_conflict) else count))
   Shortlist { left_out: count - entries.size, entries }
+}
+
+// The harm to rule out is that a register answers with a live mark of this very name, for these
+// goods, and the lawyer doesn't see it at the top. `survey` is either register's.
+pub proof fn no_exact_match_is_buried(
+  candidate: Candidate,
+  surveys: [Survey],
+  rules: Rules,
+  top: Size,
+  survey: Survey,
+  mark: Mark,
+) {
+  require surveys.has(survey), any attempt in survey.attempts { attempt.marks().has(mark) }
+  require names.key(mark.name) == names.key(candidate.name), not is_dead(mark)
+  require any class in candidate.classes { mark.classes.has(class) }
+
+  claim if Wording.of(mark.name) returns _
+      and sightings(surveys) returns seen
+      and rank(candidate, seen, rules, top) returns list {
+    any at, entry in list.entries {
+      entry.sighting.register == survey.register
+        and entry.sighting.mark.number == mark.number
+        and every shown in list.entries[..at + 1] { shown.is_conflict }
+    }
+  }
+
+  if Wording.of(mark.name) returns _
+      and sightings(surveys) returns seen
+      and rank(candidate, seen, rules, top) returns list {
+    prove every attempt in survey.attempts { has_each(seen, survey.register, attempt.marks()) }
+    prove every sighting in seen {
+      if sighting.mark == mark { sighting.wording.key == candidate.key }
+    }
+
+    prove any sighting in seen {
+      sighting.register == survey.register and sighting.mark == mark
+    }
+
+    prove any sighting in seen {
+      sighting.register == survey.register
+        and sighting.mark == mark
+        and conflicts(candidate, sighting)
+    }
+
+    prove any entry in list.entries {
+      entry.is_conflict
+        and entry.sighting.register == survey.register
+        and entry.sighting.mark.number == mark.number
+    }
+  }
 }
