@@ -40,4 +40,5 @@
 - A request may take 30 seconds, and its answer 16 MiB. Redirects aren't followed. An answer that
   has a malformed mark fails as a whole.
 - A search that fails is tried at most once more. After four failures in a row, or a Retry-After of
-  over a minute, that register gets no more requests. A shorter Retry-After is waited out.
+  over a minute, that register gets no more requests. A shorter Retry-After is waited out, and the
+  next request waits at least a second for each failure in a row.

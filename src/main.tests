@@ -171,6 +171,15 @@ test "a register that doesn't answer checks nothing, and the other's marks are s
   })
 }
 
+test "a request is given up after 30 seconds" {
+  with_registers(() => {
+    set_peer("international", :stall)
+    started = Clock.now()
+    expect run_screen("--international-requests 1 Kodama").exit_code == 1
+    expect 30s <= Clock.now() - started < 31s
+  })
+}
+
 test "a mistake in the input is explained before any request is spent" {
   with_registers(() => {
     (arguments, message) = each(

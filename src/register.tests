@@ -49,6 +49,23 @@ test "an answer that can't be read is a failure, and never an empty result" {
   ) is :failed(_)
 }
 
+test "one malformed mark fails the whole answer" {
+  malformed = each(
+    `{"name":"Kwik","status":"live","classes":[11]}`,
+    `{"number":"8","status":"live","classes":[11]}`,
+    `{"number":"8","name":"Kwik","classes":[11]}`,
+    `{"number":"8","name":"Kwik","status":"live"}`,
+    `{"number":"8","name":"Kwik","status":"live","classes":["lamps"]}`,
+  )
+  expect answer("\{\"total\":2,\"marks\":{one_mark.trim_suffix("]")},{malformed}]\}") is :failed(_)
+}
+
+test "an answer may have 16 MiB, and no more" {
+  empty = `{"total":0,"marks":[]}`
+  largest = empty.pad_end(16 << 20)
+  expect answer(largest) == :full([]) and answer(largest + " ") is :failed(_)
+}
+
 test "only a 200 is an answer" {
   empty = `{"total":0,"marks":[]}`
   expect answer(empty, each(400, 422)) == :rejected

@@ -31,15 +31,29 @@ test "a register that keeps failing is left alone" {
   expect survey.attempts.size == 4 and survey.ending == :kept_failing
 }
 
-test "a short Retry-After is waited out" {
+test "an answer between failures starts their count again" {
+  capped = web.reply(200, `{"total":1,"marks":[]}`)
+  survey = survey_with([web.reply(503), web.reply(503), web.reply(503), capped])
+  expect survey.attempts.size == 8 and survey.ending == :kept_failing
+}
+
+test "each failure in a row adds a second to the wait before the next request" {
   started = Clock.now()
-  survey = survey_with([busy("45"), empty()])
-  expect survey.ending == :finished and Clock.now() - started >= 45s
+  survey = survey_with([web.reply(503), web.reply(503), web.reply(503), empty()], 4)
+  expect survey.attempts.size == 4 and 6s <= Clock.now() - started < 7s
+}
+
+test "a short Retry-After is waited out" {
+  seconds = each(45, 60)
+  started = Clock.now()
+  survey = survey_with([busy("{seconds}"), empty()])
+  expect survey.ending == :finished and Clock.now() - started >= 1s * seconds
 }
 
 test "a long Retry-After ends the survey" {
-  survey = survey_with([busy("3600"), empty()])
-  expect survey.attempts.size == 1 and survey.ending == :told_to_wait(1h)
+  seconds = each(61, 3600)
+  survey = survey_with([busy("{seconds}"), empty()])
+  expect survey.attempts.size == 1 and survey.ending == :told_to_wait(1s * seconds)
 }
 
 test "what a register answered is kept when it goes on to fail" {
