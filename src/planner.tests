@@ -51,6 +51,19 @@ test "a name's own spelling is searched for even when that's sure to be capped" 
   expect next_search(variations, attempts[..1], 20) == prefix("lumo")
 }
 
+test "a name's own spelling is searched first, even if another search would cover more" {
+  others =
+    ["kwika", "kwikb", "kwikc", "kwikd", "kwike", "kwikf"].map(key => Variation { key, changes: 1 })
+  expect next_search(others + [Variation { key: "lumo", changes: 0 }], [], 20) is some(search)
+    and search.covers("lumo")
+}
+
+test "a variation with one change weighs more than two with three" {
+  distant = ["kwika", "kwikb"].map(key => Variation { key, changes: 3 })
+  expect next_search(distant + [Variation { key: "lumo", changes: 1 }], [], 20) is some(search)
+    and search.covers("lumo")
+}
+
 test "a search that fails is tried once more, and then another is chosen" {
   variations = candidate("Kodama").variations(2)
   failed = Attempt { search: substring("odama"), outcome: :failed("503") }

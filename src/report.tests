@@ -52,6 +52,11 @@ test "marks that were all cut aren't reported as no marks" {
   expect not name_section(finding([mark("2", "Quick")], top: 0)).contains("no close mark")
 }
 
+test "a mark with no owner or classes still has its row" {
+  text = name_section(finding([Mark { ..mark("1", "Kwik", []), owner: none }]))
+  expect text.lines()[2] == "   80  exact  unknown  live    Kwik  national  1"
+}
+
 test "a register's text can't add lines or terminal codes" {
   text = name_section(finding([Mark { ..mark("1\n2", "Kwik\u{1b}"), owner: "A\u{1b}[2J\r" }]))
   expect text.lines().size == 5 and not text.contains("\u{1b}") and not text.contains("\r")

@@ -19,6 +19,7 @@ test "a name is noticed among other words" {
 test "a name is noticed inside another, unless it's very short" {
   expect compare("Kwiklite", "Kwik") == 77
   expect compare("Lumo", "Superlumotronic") == 71
+  expect compare("Superlumotronic", "Lumo") == 71
   expect compare("Ion", "National") == 37
 }
 

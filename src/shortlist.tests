@@ -26,6 +26,13 @@ test "marks are ranked by resemblance, goods and status, and distant ones are le
   ]) == "exact:100 sound:92 related:80 unlisted:80 dead:50 other:50"
 }
 
+test "any one of a name's classes can make the goods the same or related" {
+  marks = [mark("1", "Kwik", [3, 11]), mark("2", "Kwik", [3, 9]), mark("3", "Kwik", [3])]
+  name = candidate("Kwik", each([11, 25], [25, 11]))
+  list = rank(name, seen_at(:national, marks), studio_rules(), 20)
+  expect list.entries.map(entry => entry.goods) == [:same, :related, :other]
+}
+
 test "a registered, pending or unfamiliar status counts as live, so no limit cuts its mark" {
   status = each("registered", "REGISTERED", "live", "pending", "opposed", "", "not expired")
   seen = seen_at(:national, [mark("1", "Kwiklite", [11], status)])
