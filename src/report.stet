@@ -1,7 +1,6 @@
 // The report for the lawyer: each name's shortlist and unchecked variations, and then the searches.
 import printf
 import unicode
-import ./containing
 import ./coverage { Gap, Status }
 import ./searches { Ending, Outcome, Survey }
 import ./shortlist { Entry, Shortlist }
@@ -21,7 +20,6 @@ pub fn render(findings: [Finding], surveys: [Survey]) -> Text {
 
   sections =
     findings.map(finding => name_section(finding)) + surveys.map(survey => search_log(survey))
-  proof containing.joined(sections.map(section => section.bytes), "\n")
   sections.join("\n")
 }
 
@@ -113,14 +111,7 @@ fn coverage_summary(finding: Finding) -> Text {
     invariant every gap in finding.gaps { _rest.has(gap.reasons) or has_word(text, gap.key) }
 
     why = reasons.map(((register, status)) => "{register.name}: {status_text(status)}").join("; ")
-    spec before = text
-    lines = fill_lines(gaps.map(gap => gap.key))
-    prove every gap in gaps { has_word(lines, gap.key) }
-    text.add("Not checked ({why}):\n{lines}")
-    prove every gap in gaps { has_word(text, gap.key) }
-    prove every gap in finding.gaps {
-      if has_word(before, gap.key) { has_word(text, gap.key) }
-    }
+    text.add("Not checked ({why}):\n{fill_lines(gaps.map(gap => gap.key))}")
   }
 
   text

@@ -341,19 +341,6 @@ pub proof fn no_exact_match_is_buried(
       and sightings(surveys) returns seen
       and rank(candidate, seen, rules, top) returns list {
     prove every attempt in survey.attempts { has_each(seen, survey.register, attempt.marks()) }
-    prove every sighting in seen {
-      if sighting.mark == mark { sighting.wording.key == candidate.key }
-    }
-
-    prove any sighting in seen {
-      sighting.register == survey.register and sighting.mark == mark
-    }
-
-    prove any sighting in seen {
-      sighting.register == survey.register
-        and sighting.mark == mark
-        and conflicts(candidate, sighting)
-    }
 
     prove any entry in list.entries {
       entry.is_conflict

@@ -40,8 +40,6 @@ pub fn Candidate.variations(self, max_changes: Size) -> List<Variation> {
     invariant fewest_changes.get(@key) == 0
 
     for stem in stems {
-      invariant fewest_changes.get(@key) == 0
-
       _ = fewest_changes.get_or_insert(stem.text + Text.from_chars(@letters[stem.next..]), changes)
     }
 
