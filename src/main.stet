@@ -150,6 +150,8 @@ fn main() -> u8 {
   claim screen called or cli.read<Options> failed _ or prepare failed _
 
   // It prints just the report, or gives 3 if it can't. A report with any gap never gives 0.
+  claim never uses files except [files.read]
+  claim never uses programs
   claim (result == 3 and io.write_stdout failed _) or every screen(_, _) returned outcome {
     io.printed() == outcome.0.bytes and result == if outcome.1 { 0 } else { 1 }
   }
