@@ -57,22 +57,25 @@ case, accents, spaces and punctuation. `total` counts every match, even if `mark
 
 ## What's proved, and what's only tested
 
-Proved:
-- An answer is full just when it has as many marks as its total, and none twice.
-- The unchecked variations are exactly those that, at either register, no full search covered.
-- Every mark in a full or capped answer goes to the ranking.
-- A name's shortlist has each registration at most once. It has every conflict that was found,
-  above everything else.
-- A register is sent no more requests than it was allowed, counting those that failed.
+The proofs follow a mark from a register's answer to the text that's printed. They're about runs
+that finish: nothing proves that the command can't panic or run out of memory.
 
-Only tested:
-- Reducing names to their letters and digits, and deciding which statuses are live. The proof about
-  conflicts takes both as given.
-- Making the variations and measuring resemblance, each against a slow model.
-- Choosing the searches, the scores, and which marks are listed below the conflicts.
-- Reading the registers' replies, joining the parts together and printing the report. The whole
-  command runs against fake registers that cap, stall and fail, and over real sockets against two
-  of 200,000 marks each.
+| Proved | Where the proof stops, and tests take over |
+|-|-|
+| A search is full just when its answer was a 200 that could be read, with as many marks as its total and none twice. | Which URL a search goes to, and which JSON counts as readable. |
+| A name's unchecked variations are exactly those that, at either register, no full search covered. Its own spelling is always one of its variations. | Making the other variations, which is tested against a slow model. |
+| Every mark in a full or capped answer is compared with every name, even if the register failed afterward. None is made up, or put down to the wrong register. | Reducing a name to its letters and digits. |
+| Each registration that resembles a name by 65 or more is listed under it or counted as not shown, once, and no other is. | Measuring resemblance. Its edit distance is tested against a slow model. |
+| An exact match that shares a class, and has none of the seven dead statuses, is marked CONFLICT, and nothing else is. Conflicts come first and are never cut. The rest go by score, and are cut just to fit `--top`. | The scores, the order of ties, and which version is listed when a registration that's no conflict changed between answers. |
+| Each name on the command line has a section, made from both registers' answers. It has a row for each listed mark, with its name, register and number, the count of those not shown, and each unchecked variation. | The proof has the table's cells, and not how they're laid out. The other columns, the WARNING, the reasons printed for gaps and the search log are only tested. |
+| That report is all that goes to standard output, and the exit code is 0 if it has no unchecked variation and 1 if it has. If it can't be written, the code is 3. | Reading the options, the rules file and the registers' addresses. |
+| A register is sent no more requests than its own option allows, counting those that failed. None is retried by the HTTP client, follows a redirect or leaves its connection open. | That the client then puts each request on the wire just once. test/allowance.py counts them at registers that hang up and redirect. |
+
+Also only tested: choosing the searches, the limits on a request's time and size, and when a failing
+register is waited for or left alone. The whole command runs against fake registers that cap, stall
+and fail, and over real sockets against two of 200,000 marks each.
+
+Checked at run time: the options, the rules file and each answer are refused if they're malformed.
 
 Nothing can check that a register's total is true. It has never been run against a real register,
 and [NOTES.md](NOTES.md) lists what it supposes of them.
