@@ -200,6 +200,15 @@ test "a mistake in the input is explained before any request is spent" {
   })
 }
 
+test "a name that isn't UTF-8 is refused, and isn't screened without its letter" {
+  with_registers(() => {
+    Peers.national = [mark("N1", "CAFE NOIR")]
+    in_latin_1 = system.decode_file_name(concat(["Caf", [0xe9], " Noir"]))
+    run = run_screen("'{in_latin_1}'")
+    expect run.exit_code == 2 and run.stdout == "" and run.stderr.contains("UTF-8")
+  })
+}
+
 // Checks a report against the marks that the registers really hold, with none of the program's
 // own reasoning. Each of them is a variation of Kwik, and one is an exact match.
 fn check_report(run: CommandResult) {
