@@ -1,4 +1,5 @@
 // A candidate name, and the other ways to spell it that the studio's rules allow.
+import system
 import ./names
 import ./rules { Class, Rules, Swap }
 
@@ -10,6 +11,11 @@ pub type Candidate {
   pub readonly swaps: List<Swap>,
 } where key != ""
   claim @key == names.key(@name)
+  claim not is_damaged(@name)
+
+// A byte that isn't UTF-8, or the � that another program left in its place, stands for a letter
+// that we can't know. The key would leave it out, and so a different name would be screened.
+fn is_damaged(name: Str) -> Bool { system.has_escapes(name) or name.contains("\u{fffd}") }
 
 // Returns none if the name has no letter or digit to search for.
 pub fn Candidate.of(name: Str, classes: [Class], rules: Rules) -> Candidate? {
