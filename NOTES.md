@@ -24,6 +24,7 @@
    register failed afterward. It's listed, or counted among those that `--top` cut.
 
 ## Other rules
+- A name is refused if it isn't UTF-8 or has a U+FFFD, since one of its letters has been lost.
 - Changes apply to the name's own letters, and don't overlap or build on each other.
 - The names' own spellings are searched first, and a request is kept back for each. After them,
   variations with fewer changes weigh more.

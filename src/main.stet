@@ -55,8 +55,9 @@ fn prepare(options: Options) -> Job {
   }
 
   candidates = options.names.map(name => {
-    Candidate.of(name, options.classes, studio_rules)
-      else fail BadInput { message: "the name \"{name}\" has no letter or digit to search for" }
+    Candidate.of(name, options.classes, studio_rules) catch e {
+      fail BadInput { message: "the name \"{name}\" {e.message}" }
+    }
   })
 
   (national, international) = connect() catch e { fail BadInput { message: "{e}" } }

@@ -14,7 +14,7 @@ pub fn studio_rules() -> Rules {
 }
 
 pub fn candidate(name: Str, classes: [Class] = [11]) -> Candidate {
-  Candidate.of(name, classes, studio_rules()) else panic("a sample has letters")
+  Candidate.of(name, classes, studio_rules()) catch _ { panic("a sample has letters") }
 }
 
 // Generated names use only a few letters, so that the rules apply and names often meet.

@@ -17,13 +17,18 @@ pub type Candidate {
 // that we can't know. The key would leave it out, and so a different name would be screened.
 fn is_damaged(name: Str) -> Bool { system.has_escapes(name) or name.contains("\u{fffd}") }
 
-// Returns none if the name has no letter or digit to search for.
-pub fn Candidate.of(name: Str, classes: [Class], rules: Rules) -> Candidate? {
-  claim (result is none) == (names.key(name) == "")
-  claim if result is some(candidate) { candidate.name == name and candidate.classes == classes }
+pub table BadName | message: Str {
+  damaged         | "has a character that couldn't be read, so give it again as UTF-8"
+  blank           | "has no letter or digit to search for"
+}
 
+pub fn Candidate.of(name: Str, classes: [Class], rules: Rules) -> Candidate {
+  claim fails == (is_damaged(name) or names.key(name) == "")
+  claim if succeeds { result.name == name and result.classes == classes }
+
+  if is_damaged(name) { fail BadName.damaged }
   key = names.key(name)
-  if key == "" { return none }
+  if key == "" { fail BadName.blank }
   letters = key.char_list()
   Candidate { name, key, classes: copy classes, letters, swaps: rules.swaps(letters) }
 }

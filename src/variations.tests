@@ -8,7 +8,14 @@ expect spelled("Kwi", 0) == "kwi:0"
 expect spelled("Kwi", 1) == "kwi:0 cwi:1 ckwi:1 qui:1 kwy:1"
 expect spelled("Kwi", each(2, 99)) == "kwi:0 cwi:1 ckwi:1 qui:1 kwy:1 cwy:2 ckwy:2 quy:2"
 expect spelled("Öl", 2) == "ol:0"
-expect Candidate.of("?!", [11], studio_rules()) is none
+expect Candidate.of("?!", [11], studio_rules()) fails :blank
+expect Candidate.of("Caf\u{fffd} Noir", [11], studio_rules()) fails :damaged
+
+test "a name is refused if it has any byte that isn't UTF-8, and is taken in any alphabet" {
+  name = system.decode_file_name(concat(["Caf", [u8(each(0x80..=0xff))]]))
+  expect Candidate.of(name, [11], studio_rules()) fails :damaged
+  expect candidate("Café Αθήνα 無印").key == "cafeαθηνα無印"
+}
 
 // The sample rules, tried on each letter in turn. Returns each spelling with its count of changes.
 fn all_spellings(rest: Str) -> List<(Text, Int)> {
