@@ -200,6 +200,15 @@ test "a mistake in the input is explained before any request is spent" {
   })
 }
 
+test "a name with a subscript or in fancy letters conflicts with its plain spelling" {
+  with_registers(() => {
+    (name, held) = each(("H₂O", "H2O"), ("𝐊𝐰𝐢𝐤", "KWIK"), ("Lumo Ⅱ", "Lumo II"))
+    Peers.national = [mark("N1", held)]
+    expect rows_of(section_of(name, run_screen("'{name}'"))).first()
+      == "100 CONFLICT same live {held} national N1 11 Acme"
+  })
+}
+
 test "a name that isn't UTF-8 is refused, and isn't screened without its letter" {
   with_registers(() => {
     Peers.national = [mark("N1", "CAFE NOIR")]
