@@ -7,6 +7,42 @@ test "nor do ligatures, wide letters or invisible characters" {
   expect key("Straße") == "strasse"
 }
 
+// Each character in Unicode's first two planes, which hold all the styled letters and digits.
+fn all_characters() -> List<Text> {
+  var found = List<Text>()
+  for code in 0..0x2_0000 {
+    if Char.of(u32(code)) is some(c) { found.push(Text.from_chars([c])) }
+  }
+
+  found
+}
+
+test "every character that Unicode calls a styled form of plain letters or digits counts as those" {
+  for styled in all_characters() {
+    plain = unicode.nfkc(styled).replace("\u{2044}", "/")
+    is_symbol = styled.chars.any(c => unicode.is_punctuation_or_symbol(c))
+    if plain.is_ascii() and not is_symbol { expect key(styled) == key(plain) }
+  }
+}
+
+test "so do styled Greek and half-width kana" {
+  expect key("𝛀mega") == key("Ωmega")
+  expect key("ｶﾞﾝﾀﾞﾑ") == "ガンダム"
+}
+
+// The key is what's sent, and a register wouldn't find these if they were taken apart.
+test "the everyday letters of Thai, Lao and Korean stay as they're typed" {
+  name = each("น้ำ", "ໜຳ", "삼성", "ㅋㅋ")
+  expect key(name) == name
+}
+
+test "no character's key depends on its case, or changes if it's reduced again" {
+  for c in all_characters() {
+    reduced = key(c)
+    expect [unicode.upper(c), unicode.lower(c), reduced].all(form => key(form) == reduced)
+  }
+}
+
 test "digits and other alphabets are kept" {
   expect key("7-Up") == "7up"
   expect key("ΑΘΗΝΑ") == key("Αθήνα")
