@@ -26,7 +26,7 @@ The report begins like this, and ends with a log of every search:
     Variations checked at both registers: 41 of 41.
 
 A CONFLICT is an exact live match in one of your classes. Case, accents, spaces and punctuation
-don't count as differences.
+don't count as differences, and nor do styled letters and digits, so H₂O is H2O.
 
 | Option | Default | Meaning |
 |-|-|-|
@@ -48,8 +48,8 @@ Classes that share a group in `related_classes` are related goods.
 ## What a register has to offer
 
 `GET URL/marks?prefix=kwi` and `GET URL/marks?substring=lite` search the marks' names, ignoring
-case, accents, spaces and punctuation. `total` counts every match, even if `marks` is capped, and
-`owner` is optional. A 400 or 422 means that the register won't run that search.
+case, accents, styles, spaces and punctuation. `total` counts every match, even if `marks` is capped,
+and `owner` is optional. A 400 or 422 means that the register won't run that search.
 
     {"total": 1, "marks": [
       {"number": "N-1002", "name": "Kwik-Lite", "owner": "Brightside Ltd", "status": "live", "classes": [9, 11]}

@@ -1,5 +1,5 @@
-// How names are compared. Case, accents, spaces and punctuation don't tell two names apart, so
-// everything else works on a name's key, which leaves them out.
+// How names are compared. Case, accents, styles, spaces and punctuation don't tell two names apart,
+// so everything else works on a name's key, which leaves them out.
 import text_search
 import unicode
 
@@ -19,9 +19,24 @@ fn is_separator(c: Char) -> Bool {
 // also bring in new separators, as it does for ½.
 fn fold(word: Str) -> Text {
   var folded = ""
-  for c in text_search.fold(unicode.name_key(word)).chars {
+  for c in text_search.fold(unicode.name_key(without_styles(word))).chars {
     if not is_separator(c) and not unicode.is_default_ignorable(c) { folded.push_char(c) }
   }
 
   folded
+}
+
+// Spells ₂ as 2, 𝐊 as K and ｶ as カ. Other scripts are left alone, since NFKC would take some of
+// their everyday letters apart, such as Thai's ำ, and a register wouldn't find them that way.
+fn without_styles(word: Str) -> Text {
+  var plain = ""
+  for c in word.chars {
+    if unicode.script(c) is :common | :latin | :greek | :katakana {
+      plain.add(unicode.nfkc("{c}"))
+    } else {
+      plain.push_char(c)
+    }
+  }
+
+  plain
 }
