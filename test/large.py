@@ -1,5 +1,5 @@
 #!/usr/bin/env python3
-# Runs the built command over real sockets, with a dozen names against two crowded registers, and
+# Runs the built command over real sockets, with over a dozen names against two crowded registers, and
 # checks the report against what those registers hold.
 import os
 import pathlib
@@ -14,7 +14,7 @@ sys.path.insert(0, str(demo))
 from registers import mark, serve
 
 NAMES = """Kwiklite Lumo Fizzix Flickster Sunkiss Zookeeper Exakta Quill Mimosa 4Kicks Skylumix
-    Quicksilverfoxclassics""".split()
+    Quicksilverfoxclassics Crèmelux H₂Oasis""".split()
 # Each is a name that the rules make of a candidate, and is planted in the international register.
 VARIATIONS = {"Kwiklite": "quiklight", "Fizzix": "phizzyx", "Flickster": "flikstr", "Exakta": "xacta"}
 SYLLABLES = """ka ko qui kwi ck li ly te lite light ma ra son ic ex ta ne vo ri sun fi lu mo ster
