@@ -9,6 +9,7 @@ import json
 import sys
 import threading
 import time
+import unicodedata
 import urllib.parse
 
 
@@ -34,12 +35,14 @@ SAMPLE = {
 }
 
 
+def key_of(name):
+    """Leaves out case, accents, styles, spaces and punctuation. Letters such as ø and æ stay."""
+    return "".join(filter(str.isalnum, unicodedata.normalize("NFKD", name).casefold()))
+
+
 def serve(port, registers, cap):
     """Starts a server in the background, and returns the list in which it records its requests."""
-    keyed = {
-        name: [("".join(filter(str.isalnum, each["name"].lower())), each) for each in marks]
-        for name, marks in registers.items()
-    }
+    keyed = {name: [(key_of(each["name"]), each) for each in marks] for name, marks in registers.items()}
     requests = []
 
     class Handler(http.server.BaseHTTPRequestHandler):

@@ -11,7 +11,7 @@ import sys
 demo = pathlib.Path(__file__).resolve().parent.parent / "demo"
 sys.dont_write_bytecode = True
 sys.path.insert(0, str(demo))
-from registers import mark, serve
+from registers import key_of, mark, serve
 
 NAMES = """Kwiklite Lumo Fizzix Flickster Sunkiss Zookeeper Exakta Quill Mimosa 4Kicks Skylumix
     Quicksilverfoxclassics Crèmelux H₂Oasis""".split()
@@ -62,6 +62,6 @@ for name, section in zip(NAMES, sections):
     if name == "Lumo":
         assert "lumo" in unchecked and "WARNING" in coverage, section
     else:
-        assert numbers[0] == f"exact-{name}" and name.lower() not in unchecked, section
+        assert numbers[0] == f"exact-{name}" and key_of(name) not in unchecked, section
     if name in VARIATIONS:
         assert f"near-{name}" in numbers or VARIATIONS[name] in unchecked, section
