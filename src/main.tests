@@ -14,6 +14,7 @@ shared type Registers {
   national: List<Mark> = [],
   international: List<Mark> = [],
   cap: Int = 2,
+  malformed: Text? = none,  // the number of a mark that spoils any answer that matches it
   requests: Map<Text, Int> = Map(),
 }
 
@@ -27,6 +28,10 @@ Registers is Peers {
       if request.query.get("prefix") is some(start) { return key.starts_with(start) }
       key.contains(request.query.get("substring") else panic("there are two kinds of search"))
     })
+
+    if found.any(each => each.number == @malformed) {
+      return FakeResponse { body: `{"total": 1, "marks": [{"name": null}]}` }
+    }
 
     FakeResponse {
       body: json.encode(Page { total: found.size, marks: copy found.first_items(@cap) }),
@@ -168,6 +173,16 @@ test "a register that doesn't answer checks nothing, and the other's marks are s
     run = run_screen("Kodama")
     expect run.exit_code == 1 and run.stdout.contains("CONFLICT")
     expect run.stdout.contains("0 of 3") and run.stdout.contains("WARNING")
+  })
+}
+
+test "one name's failing searches don't keep another name's exact match from being found" {
+  with_registers(() => {
+    Peers.malformed = "W1"
+    run = run_screen("--international-requests {each(2, 20)} {each("Kodama Lumo", "Lumo Kodama")}")
+    expect rows_of(section_of("Lumo", run))
+      == ["100 CONFLICT same live Lumo international W2 11 Acme"]
+    expect section_of("Kodama", run).contains("WARNING") and run.exit_code == 1
   })
 }
 
