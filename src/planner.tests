@@ -3,10 +3,23 @@ import ./samples { Word, candidate, mark, prefix, spell, substring }
 import ./searches { Page }
 
 // Plans against a register that holds marks with these keys, and returns at most `cap` at a time.
-fn plan(variations: [Variation], held: [Text], cap: Int, budget: Int) -> List<Attempt> {
+// A request fails if `failing` is true at its position, or if it covers a key in `malformed`.
+fn plan(
+  variations: [Variation],
+  held: [Text],
+  cap: Int,
+  budget: Int,
+  failing: [Bool] = [],
+  malformed: [Text] = [],
+) -> List<Attempt> {
   var attempts = List<Attempt>()
   while attempts.size < budget {
     search = next_search(variations, attempts, budget - attempts.size) else break
+    if failing.get(attempts.size) == true or malformed.any(key => search.covers(key)) {
+      attempts.push(Attempt { search, outcome: :failed("503") })
+      continue
+    }
+
     found = held.filter(key => search.covers(key))
     var marks = List<searches.Mark>()
     for at, key in found.first_items(cap) { marks.push(mark("{at}", key)) }
@@ -104,6 +117,38 @@ test "with a request for each name, every own spelling that could be checked is"
     if held.count(other => other.starts_with(key)) <= 1 {
       expect coverage.status(key, attempts) is :checked
     }
+  }
+}
+
+// Whether the name was checked, or else was asked for as narrowly as it can be.
+fn had_its_chance(key: Str, attempts: [Attempt]) -> Bool {
+  coverage.status(key, attempts) is :checked or attempts.any(a => a.search == prefix(key))
+}
+
+test "with a request for each name, each has its chance whichever requests fail" (
+  names: [Word; 3],
+  others: List<Word>,
+  failing: [Bool; 5],
+) {
+  keys = names.map(word => spell(word))
+  variations = keys.flat_map(key => candidate(key).variations(1))
+  attempts = plan(variations, others.map(word => spell(word)), 1, each(3, 4, 5), failing)
+  expect keys.all(key => had_its_chance(key, attempts))
+}
+
+// A survey ends after four failures in a row.
+test "a name that no failure touches has its chance before other names fail four times" (
+  names: [Word; 3],
+  others: List<Word>,
+) {
+  keys = names.map(word => spell(word))
+  variations = keys.flat_map(key => candidate(key).variations(1))
+  held = others.map(word => spell(word))
+  var attempts = plan(variations, held, 1, 20, malformed: keys[..each(1, 2)])
+  while attempts.count(a => a.outcome is :failed(_)) >= 4 { _ = attempts.pop() }
+  for key in keys {
+    expect had_its_chance(key, attempts)
+      or attempts.any(a => a.outcome is :failed(_) and a.search.covers(key))
   }
 }
 
