@@ -26,8 +26,9 @@
 ## Other rules
 - A name is refused if it isn't UTF-8 or has a U+FFFD, since one of its letters has been lost.
 - Changes apply to the name's own letters, and don't overlap or build on each other.
-- The names' own spellings are searched first, and a request is kept back for each. After them,
-  variations with fewer changes weigh more.
+- The names' own spellings are searched first, and a request is kept back for each. One whose search
+  failed waits until the others have had their turn. After them, variations with fewer changes weigh
+  more.
 - Every mark that's found is compared with every name, whichever name it was searched for.
 - Resemblance is an edit distance, in which a change that the rules allow costs a quarter of any
   other. A match among other words loses 10 points. A name of four letters or more that's inside

@@ -19,7 +19,11 @@ pub fn next_search(variations: [Variation], attempts: [Attempt], requests_left: 
     if v.changes == 0 and not is_used_up(narrowest(v.key), attempts) { v.key } else { none }
   })).keys()
 
-  if own_keys.first() is some(key) and requests_left <= own_keys.size { return narrowest(key) }
+  // A name whose searches failed waits for the others, or it could use up their requests, or get
+  // the register left alone before they're asked for.
+  fewest_failures = own_keys.map(key => failures(key, attempts)).min()
+  due_keys = own_keys.filter(key => failures(key, attempts) == fewest_failures)
+  if due_keys.first() is some(key) and requests_left <= own_keys.size { return narrowest(key) }
 
   var chances = Map<Int, F64>()
   var best: Search? = none, best_rank = (0.0, 0)
@@ -28,7 +32,7 @@ pub fn next_search(variations: [Variation], attempts: [Attempt], requests_left: 
     chance = chances.get_or_insert_by(level, () => chance_of_full_answer(level, attempts))
     rank = (weight * chance, level)
     if rank > best_rank
-        and (own_keys.is_empty() or own_keys.any(key => search.covers(key)))
+        and (due_keys.is_empty() or due_keys.any(key => search.covers(key)))
         and is_worth_trying(search, attempts) {
       best = search
       best_rank = rank
@@ -36,10 +40,17 @@ pub fn next_search(variations: [Variation], attempts: [Attempt], requests_left: 
   }
 
   // Even if a name can't be checked, the part of the results that comes back may hold its match.
-  best else own_keys.first().map(key => narrowest(key))
+  best else due_keys.first().map(key => narrowest(key))
 }
 
 fn narrowest(key: Str) -> Search { Search { kind: :prefix, text: key } }
+
+// Returns how often a key's narrowest search has failed, and then how often any that covers it has.
+fn failures(key: Str, attempts: [Attempt]) -> (Int, Int) {
+  failed = attempts.filter_map(a => if a.outcome is :failed(_) { a.search } else { none })
+  own = narrowest(key)
+  (failed.count(search => search == own), failed.count(search => search.covers(key)))
+}
 
 fn is_worth_trying(search: Search, attempts: [Attempt]) -> Bool {
   is_too_wide = attempts.any(a => a.outcome is :capped(_) | :rejected and search.includes(a.search))
