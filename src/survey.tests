@@ -56,6 +56,13 @@ test "a long Retry-After ends the survey" {
   expect survey.attempts.size == 1 and survey.ending == :told_to_wait(1s * seconds)
 }
 
+test "a long Retry-After ends the survey, whichever way the search was turned down" {
+  (status, body) = each((400, ""), (422, ""), (200, "<html>Slow down</html>"), (503, "<html>"))
+  padding = " ".repeat(each(0, 17 << 20))
+  survey = survey_with([web.reply(u16(status), body + padding, [("retry-after", "3600")])])
+  expect survey.attempts.size == 1 and survey.ending == :told_to_wait(1h)
+}
+
 test "what a register answered is kept when it goes on to fail" {
   one_of_nine = `{"total":9,"marks":[{"number":"7","name":"Kodama","status":"live","classes":[]}]}`
   survey = survey_with([web.reply(200, one_of_nine)])

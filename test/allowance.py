@@ -28,6 +28,11 @@ class Handler(http.server.BaseHTTPRequestHandler):
             self.close_connection = True
             return
 
+        if behavior == "breaks-off":
+            self.close_connection = True
+            self.wfile.write(b"HTTP/1.1 429 Slow down\r\nRetry-After: 3600\r\nContent-Length: 99\r\n\r\n<ht")
+            return
+
         self.is_reused = True
         body = b'{"total": 1, "marks": []}'
         if behavior == "redirects" and rest[0] != "moved":
@@ -47,7 +52,7 @@ port = int(os.environ["PORT"])
 server = http.server.ThreadingHTTPServer(("127.0.0.1", port), Handler)
 threading.Thread(target=server.serve_forever, daemon=True).start()
 
-for behavior in ["hangs-up-on-reuse", "hangs-up", "redirects", "busy"]:
+for behavior in ["hangs-up-on-reuse", "hangs-up", "redirects", "busy", "breaks-off"]:
     run = subprocess.run(
         [os.environ["PROGRAM"], "--rules", RULES, "--class", "11", "Kwiklite",
          *(f"--{register}-requests={allowed}" for register, allowed in ALLOWED.items())],
@@ -56,4 +61,7 @@ for behavior in ["hangs-up-on-reuse", "hangs-up", "redirects", "busy"]:
              "INTERNATIONAL_REGISTER_URL": f"http://127.0.0.1:{port}/{behavior}/international"},
         capture_output=True, text=True, timeout=60)
     assert run.returncode == 1 and "checked at both registers: 0 of" in run.stdout, run
-    assert {register: requests[behavior, register] for register in ALLOWED} == ALLOWED, (behavior, requests)
+
+    # The answer that breaks off has already asked for an hour's wait.
+    expected = dict.fromkeys(ALLOWED, 1) if behavior == "breaks-off" else ALLOWED
+    assert {register: requests[behavior, register] for register in ALLOWED} == expected, (behavior, requests)
