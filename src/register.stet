@@ -30,6 +30,16 @@ pub fn Connection.search(self, search: Search) -> Reply {
     }
   }
 
+  // Unless a response brought marks, its Retry-After is passed on, even if its body is incomplete.
+  claim before web.Client.send(_, _, request) { request.truncate_body }
+  claim any web.Client.send(_, _, _) returned sent {
+    if sent is :response(response) and result.outcome is :rejected | :failed(_) {
+      any web.Response.retry_after(read, _, _) returned wait {
+        identical(read, response) and result.retry_after == wait
+      }
+    }
+  }
+
   call = web.Request {
     headers: [("accept", "application/json"), ("connection", "close")],
     decompress: true,
