@@ -43,4 +43,5 @@
   has a malformed mark fails as a whole.
 - A search that fails is tried at most once more. After four failures in a row, or a Retry-After of
   over a minute, that register gets no more requests. A shorter Retry-After is waited out, and the
-  next request waits at least a second for each failure in a row.
+  next request waits at least a second for each failure in a row. A Retry-After counts on any
+  response but a 200 that could be read.

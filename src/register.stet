@@ -10,7 +10,8 @@ pub fn at(url: Url) -> Connection {
   Connection { api: web.Client { site: web.site(url), timeout: 30s } }
 }
 
-// `retry_after` is how long the register asked to be left alone, if it failed and did ask.
+// `retry_after` is how long the register asked to be left alone, if it turned the search down and
+// did ask.
 pub data Reply { outcome: Outcome, retry_after: Duration? = none }
 
 pub fn Connection.search(self, search: Search) -> Reply {
@@ -30,7 +31,7 @@ pub fn Connection.search(self, search: Search) -> Reply {
     }
   }
 
-  // Unless a response brought marks, its Retry-After is passed on, even if its body is incomplete.
+  // A response that turns the search down has its Retry-After passed on, even if its body is cut.
   claim before web.Client.send(_, _, request) { request.truncate_body }
   claim any web.Client.send(_, _, _) returned sent {
     if sent is :response(response) and result.outcome is :rejected | :failed(_) {
@@ -43,6 +44,7 @@ pub fn Connection.search(self, search: Search) -> Reply {
   call = web.Request {
     headers: [("accept", "application/json"), ("connection", "close")],
     decompress: true,
+    truncate_body: true,  // This keeps the headers. `parse_json` refuses a body that was cut.
   }
 
   path: Url = match search.kind {
@@ -70,15 +72,14 @@ spec fn is_reading_of(outcome: Outcome, response: web.Response) -> Bool {
 }
 
 fn read_reply(response: web.Response) -> Reply {
-  if response.status is 400 | 422 { return Reply { outcome: :rejected } }
-  if response.status != 200 {
-    retry_after = response.retry_after(Clock.now())
-    return Reply { outcome: :failed("HTTP status {response.status}"), retry_after }
-  }
+  outcome = read_outcome(response)
+  if outcome is :full(_) | :capped(_) { return Reply { outcome } }
+  Reply { outcome, retry_after: response.retry_after(Clock.now()) }
+}
 
-  page = response.parse_json<Page>() catch e {
-    return Reply { outcome: :failed(e.operator_message()) }
-  }
-
-  Reply { outcome: searches.outcome_of(page) }
+fn read_outcome(response: web.Response) -> Outcome {
+  if response.status is 400 | 422 { return :rejected }
+  if response.status != 200 { return :failed("HTTP status {response.status}") }
+  page = response.parse_json<Page>() catch e { return :failed(e.operator_message()) }
+  searches.outcome_of(page)
 }
