@@ -51,7 +51,7 @@ test "a short Retry-After is waited out" {
 }
 
 test "a long Retry-After ends the survey" {
-  seconds = each(61, 3600)
+  seconds = each(61, 3600, 7 * 86_400, 366 * 86_400)
   survey = survey_with([busy("{seconds}"), empty()])
   expect survey.attempts.size == 1 and survey.ending == :told_to_wait(1s * seconds)
 }
