@@ -74,7 +74,10 @@ spec fn is_reading_of(outcome: Outcome, response: web.Response) -> Bool {
 fn read_reply(response: web.Response) -> Reply {
   outcome = read_outcome(response)
   if outcome is :full(_) | :capped(_) { return Reply { outcome } }
-  Reply { outcome, retry_after: response.retry_after(Clock.now()) }
+
+  // A long wait is reported and never slept through, so it needn't be cut short.
+  no_limit = Duration.from_ms(Int.max_value())
+  Reply { outcome, retry_after: response.retry_after(Clock.now(), no_limit) }
 }
 
 fn read_outcome(response: web.Response) -> Outcome {
