@@ -157,6 +157,9 @@ fn main() -> u8 {
     io.printed() == outcome.0.bytes and result == if outcome.1 { 0 } else { 1 }
   }
 
+  // A name that was refused never passes for one that was screened.
+  claim if prepare failed _ { result == 2 }
+
   options = cli.read<Options>("tooclose") catch e { return cli.report(e) }
   job = prepare(options) catch e {
     return io.report(2, "tooclose: {system.unquoted_line(e.message)}")
