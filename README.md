@@ -67,7 +67,7 @@ that finish: nothing proves that the command can't panic or run out of memory.
 | Every mark in a full or capped answer is compared with every name, even if the register failed afterward. None is made up, or put down to the wrong register. | Reducing a name to its letters and digits. |
 | Each registration that resembles a name by 65 or more is listed under it or counted as not shown, once, and no other is. | Measuring resemblance. Its edit distance is tested against a slow model. |
 | An exact match that shares a class, and has none of the seven dead statuses, is marked CONFLICT, and nothing else is. Conflicts come first and are never cut. The rest go by score, and are cut just to fit `--top`. | The scores, the order of ties, and which version is listed when a registration that's no conflict changed between answers. |
-| Each name on the command line has a section, made from both registers' answers. It has a row for each listed mark, with its name, register and number, the count of those not shown, and each unchecked variation. | The proof has the table's cells, and not how they're laid out. The other columns, the WARNING, the reasons printed for gaps and the search log are only tested. |
+| Each name on the command line has a section, made from both registers' answers. It has a row for each listed mark, with its name, status, register and number, the count of those not shown, and each unchecked variation. | The proof has the table's cells, and not how they're laid out. The other columns, the WARNING, the reasons printed for gaps and the search log are only tested. |
 | That report is all that goes to standard output, and the exit code is 0 if it has no unchecked variation and 1 if it has. If it can't be written, the code is 3. | Reading the options, the rules file and the registers' addresses. |
 | A register is sent no more requests than its own option allows, counting those that failed. None is retried by the HTTP client, follows a redirect or leaves its connection open. | That the client then puts each request on the wire just once. test/allowance.py counts them at registers that hang up and redirect. |
 

@@ -120,6 +120,16 @@ test "each name has its own rows and gaps, from both registers" {
   })
 }
 
+test "a row has its mark's status, and its goods by the studio's related classes" {
+  with_registers(() => {
+    Peers.national = [mark("N1", "Lumo", [9], "pending"), mark("N2", "Lumo", [11], "expired")]
+    expect rows_of(section_of("Lumo", run_screen("Lumo")))[1..] == [
+      "80 exact related pending Lumo national N1 9 Acme",
+      "50 exact same expired Lumo national N2 11 Acme",
+    ]
+  })
+}
+
 test "--top says how many marks are listed, 20 by default, and the rest are counted" {
   with_registers(() => {
     Peers.national = List.filled_by(30, n => mark("N{n}", "Lumo", [25]))

@@ -84,6 +84,13 @@ test "a search that fails is tried once more, and then another is chosen" {
   expect next_search(variations, [failed, failed], 9) is some(other) and other != failed.search
 }
 
+test "after a search is rejected, no wider one is tried" {
+  rejected = Attempt { search: substring("kodama"), outcome: :rejected }
+  variations = [Variation { key: "kodama", changes: 1 }]
+  expect next_search(variations, [rejected], 9) == prefix("kodama")
+  expect next_search(variations, [Attempt { ..rejected, search: prefix("kodama") }], 9) is none
+}
+
 test "with enough requests, all that could be checked is, and none is wasted" (
   name: Word,
   others: List<Word>,

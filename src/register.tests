@@ -22,6 +22,13 @@ test "the kind of search names the parameter, and its text is encoded" {
   ]
 }
 
+test "a search's whole text reaches the register, whatever it is" (search: Search) {
+  var http = web.FakeHttp { replies: [web.reply(500)] }
+  with Http = edit http { _ = at("https://register.example").search(search) }
+  sent = "{http.sent[0].url}".strip_prefix("https://register.example/marks?{search.kind.name}=")
+  expect sent is some(text) and not text.has('&') and text.percent_decode() == search.text
+}
+
 test "a request asks for its connection to be closed, so that it can't be sent again unseen" {
   var http = web.FakeHttp { replies: [web.reply(500)] }
   with Http = edit http { _ = at("https://register.example").search(prefix("kwi")) }

@@ -65,6 +65,7 @@ fn shortlist_table(list: Shortlist) -> Text {
 spec fn is_row_of(row: [Text], entry: Entry) -> Bool {
   row.size == 9
     and (row[1] == "CONFLICT") == entry.is_conflict
+    and row[3] == entry.sighting.mark.status
     and row[4] == entry.sighting.mark.name
     and row[5] == entry.sighting.register.name
     and row[6] == entry.sighting.mark.number

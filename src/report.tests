@@ -82,3 +82,12 @@ test "the log has each request, and why the searches stopped" {
 
     """
 }
+
+test "a survey that was cut short says why" {
+  (ending, reason) = each(
+    (Ending.out_of_requests, "no requests were left"),
+    (Ending.kept_failing, "the register kept failing"),
+  )
+  log = search_log(Survey { register: :national, attempts: [], ending })
+  expect log.ends_with("\nStopped: {reason}.\n")
+}

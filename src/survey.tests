@@ -63,6 +63,11 @@ test "a long Retry-After ends the survey, whichever way the search was turned do
   expect survey.attempts.size == 1 and survey.ending == :told_to_wait(1h)
 }
 
+test "a Retry-After on an answer that could be read is ignored" {
+  capped = web.reply(200, `{"total":1,"marks":[]}`, [("retry-after", "3600")])
+  expect survey_with([capped, empty(), empty(), empty()]).ending == :finished
+}
+
 test "what a register answered is kept when it goes on to fail" {
   one_of_nine = `{"total":9,"marks":[{"number":"7","name":"Kodama","status":"live","classes":[]}]}`
   survey = survey_with([web.reply(200, one_of_nine)])
