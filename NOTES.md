@@ -4,13 +4,27 @@
 - **Which two registers, and what do they speak?** The spec names neither. The program calls them
   national and international, and gives both one small protocol, with no sign-in. A real register
   needs its own version of src/register.stet, or a gateway in front of it.
-- **Do the registers ignore case, accents, spaces and punctuation when they search?** The program
-  supposes so. If one doesn't, a search for `sunr` misses SUN RISE, and `sunrise` is still called
-  checked.
+- **Do the registers ignore case, accents, styles, spaces and punctuation when they search?** The
+  program supposes so. If one doesn't, a search for `sunr` misses SUN RISE, or `h2o` misses H₂O, and
+  the name is still called checked. The alternative is to spend requests on each written form.
+- **How does a register say that it capped an answer?** Here it's by a total that counts every match.
+  If its total counts only what it sent, every capped search passes for a full one. The alternative
+  is to be told each register's cap, and to distrust any answer of that size.
+- **Can a symbol stand for letters?** Here symbols are dropped, and a rule can't have one as a
+  spelling. So Salt & Pepper is reported clear beside SALT AND PEPPER, and Ca$h beside CASH, unless
+  the studio screens those spellings too. The alternative is to allow rules such as `["&", "and"]`.
+- **Is a mark close if it has a variation inside a longer word, or the name's words in another
+  order?** Here neither earns anything. For Kwik Lite, KWIKLYTE ZONE is listed, but KWIKLYTEZONE and
+  LITE KWIK are left off even when they're found. Counting them would lengthen the shortlist.
+- **Should one malformed mark fail its whole answer?** Here it does, so the good marks beside it
+  aren't listed, and it can fail four searches in a row and end that register's survey. The gaps are
+  reported. The alternative is to keep the good marks and count the search as not full.
 - **What is "the same kind of goods"?** Here it's a shared Nice class. The wording of the goods
-  isn't compared.
+  isn't compared. So an exact live match with no classes is no conflict, and `--top` can cut it.
 - **Is a mark that both registers hold one registration or two?** Here it's two, since nothing says
   that their numbers are related.
+- **Should it refuse the same address for both registers?** Here it doesn't, so that register gets
+  both allowances, and the report says "checked at both registers".
 
 ## Rules that must always hold
 1. A variation counts as checked only when a search that covers it returned in full, and it has to
@@ -41,6 +55,8 @@
 - If a registration differs between two answers, the version that ranks higher is listed.
 - A request may take 30 seconds, and its answer 16 MiB. Redirects aren't followed. An answer that
   has a malformed mark fails as a whole.
+- A search that a register rejects is taken to be too wide, so no wider one is tried. If it was
+  really too long, its variations stay unchecked, with requests to spare.
 - A search that fails is tried at most once more. After four failures in a row, or a Retry-After of
   over a minute, that register gets no more requests. A shorter Retry-After is waited out, and the
   next request waits at least a second for each failure in a row. A Retry-After counts on any
