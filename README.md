@@ -70,7 +70,7 @@ that finish: nothing proves that the command can't panic or run out of memory.
 | Each name on the command line has a section, made from both registers' answers. It has a row for each listed mark, with its name, status, register and number, the count of those not shown, and each unchecked variation. | The proof has the table's cells, and not how they're laid out. The other columns, the WARNING, the reasons printed for gaps and the search log are only tested. |
 | That report is all that goes to standard output, and the exit code is 0 if it has no unchecked variation and 1 if it has. If it can't be written, the code is 3. A name, rules file or address that's refused gives 2. | Reading the options, the rules file and the registers' addresses, and which of them are refused. |
 | A register is sent no more requests than its own option allows, counting those that failed. None is retried by the HTTP client, follows a redirect or leaves its connection open. | That the client then puts each request on the wire just once. test/allowance.py counts them at registers that hang up and redirect. |
-| The Retry-After of a response that turns a search down is handed to the code that paces the requests. | Waiting it out, or leaving the register alone. |
+| The Retry-After of a response that turns a search down is handed to the code that paces the requests. | How long a wait it comes to, and then waiting or leaving the register alone. |
 
 Also only tested: choosing the searches, the limits on a request's time and size, and when a failing
 register is waited for or left alone. The whole command runs against fake registers that cap, stall
