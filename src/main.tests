@@ -2,6 +2,7 @@
 import json
 import server/scenarios {
   CommandResult, FakeResponse, PeerRequest, Peers, checkpoint, peer_address, run_command, set_peer,
+  write_file,
 }
 import ./samples { mark, rules_text }
 import ./searches { Mark, Page }
@@ -24,7 +25,7 @@ Registers is Peers {
     @requests.increment(request.peer)
     held = if request.peer == "national" { @national } else { @international }
     found = held.filter(each => {
-      key = each.name.lower_ascii().replace(" ", "").replace("-", "")
+      key = each.name.lower_ascii().replace(" ", "").replace("-", "").replace("&", "")
       if request.query.get("prefix") is some(start) { return key.starts_with(start) }
       key.contains(request.query.get("substring") else panic("there are two kinds of search"))
     })
@@ -240,6 +241,63 @@ test "a name that isn't UTF-8 is refused, and isn't screened without its letter"
     in_latin_1 = system.decode_file_name(concat(["Caf", [0xe9], " Noir"]))
     run = run_screen("'{in_latin_1}'")
     expect run.exit_code == 2 and run.stdout == "" and run.stderr.contains("UTF-8")
+  })
+}
+
+// Runs the command with these rules, and with neither register's address set.
+fn expect_refusal(arguments: Str, rules_json: Str, message: Str) {
+  scenarios.run(main, autostart: false, files: [("rules.json", rules_json)], () => {
+    run = run_command("--rules rules.json {arguments}")
+    expect run.exit_code == 2 and run.stdout == "" and run.stderr.contains(message)
+  })
+}
+
+test "a rule's spelling can be one symbol, but not two" {
+  (rules_json, message) = each(
+    (`{"spellings": [{"alike": ["&", "and"]}]}`, "NATIONAL_REGISTER_URL"),
+    (`{"spellings": [{"alike": ["&&", "and"]}]}`, "rules.json"),
+  )
+  expect_refusal("--class 11 'Salt & Pepper'", rules_json, message)
+}
+
+test "a symbol doesn't hide a match that the rules know of" {
+  with_registers(() => {
+    write_file("rules.json", `{"spellings": [{"alike": ["&", "and"]}, {"alike": ["$", "s"]}]}`)
+    Peers.national = [
+      mark("N1", "SALT AND PEPPER"),
+      mark("N2", "OAK & EMBER"),
+      mark("N3", "CASH"),
+      mark("N4", "PA"),
+    ]
+    Peers.international = []
+    Peers.cap = 4
+    run = run_screen("'Salt & Pepper' 'Oak and Ember' 'Ca$h' Panda")
+    for (name, row) in [
+      ("Salt & Pepper", "98 98% same live SALT AND PEPPER national N1 11 Acme"),
+      ("Oak and Ember", "97 97% same live OAK & EMBER national N2 11 Acme"),
+      ("Ca$h", "93 93% same live CASH national N3 11 Acme"),
+    ] {
+      expect rows_of(section_of(name, run)) == [row]
+      expect section_of(name, run).ends_with("both registers: 2 of 2.\n")
+    }
+
+    expect section_of("Panda", run)
+      .ends_with("no close mark.\n\nVariations checked at both registers: 1 of 1.\n")
+    expect run.exit_code == 0
+  })
+}
+
+test "a symbol's change counts toward --changes, obeys `at`, and makes no empty variation" {
+  with_registers(() => {
+    write_file(
+      "rules.json",
+      `{"spellings": [{"alike": ["&", "and"]}, {"alike": ["+", "plus"], "at": "end"}, {"alike": ["c", "k"]}]}`,
+    )
+    (name, unchecked) =
+      each(("Cat & Co+", "catco katco catko catandco catcoplus"), ("A+B", "ab"), ("And", "and"))
+    run = run_screen("--changes 1 --national-requests 0 '{name}'")
+    expect section_of(name, run).ends_with("(national: not searched):\n  {unchecked}\n")
+    expect run.exit_code == 1
   })
 }
 
