@@ -1,4 +1,4 @@
-import ./samples { Word, candidate, spell }
+import ./samples { Phrase, Word, candidate, changes_at, letters_of, spell, symbol_candidate, write }
 
 fn compare(name: Str, mark: Str) -> Percent { score(candidate(name), Wording.of(mark)) }
 
@@ -62,4 +62,54 @@ test "the distance is that of a slow model" (name: Word, mark: Word) {
   letters = spell(mark).char_list()
   expect distance(candidate(spell(name)), letters, [0], [letters.size])
     == slow_distance(spell(name), spell(mark))
+}
+
+// Tries every move at this position in a name as it's written. Dropping the whole name is no way to
+// resemble a mark, so the result is none unless some move has used a part of each.
+fn slow_symbol_distance(name: Str, at: Int, mark: Str, is_paired: Bool = false) -> Int? {
+  if at == name.size {
+    return if is_paired { 4 * mark.size } else { none }
+  }
+
+  // Each move has where it ends in the name, how much of the mark it uses, and its cost.
+  var moves: List<(Int, Int, Int)> = [(at + 1, 0, if name[at].is_letter() { 4 } else { 0 })]
+  if mark != "" { moves.push((at, 1, 4)) }
+  if mark != "" and name[at].is_letter() {
+    moves.push((at + 1, 1, if name[at] == mark[0] { 0 } else { 4 }))
+  }
+
+  for end in at + 2..=name.size {
+    if mark.size > 1 and letters_of(name[at..end]) == "{mark[1..2]}{mark[..1]}" {
+      moves.push((end, 2, 4))
+    }
+  }
+
+  for (end, letters) in changes_at(name, at) {
+    if mark.starts_with(letters) { moves.push((end, letters.size, 1)) }
+  }
+
+  moves
+    .filter_map(((end, used, cost)) => {
+      rest = slow_symbol_distance(name, end, mark[used..], is_paired or (end > at and used > 0))
+      rest.map(more => cost + more)
+    })
+    .min()
+}
+
+test "wherever a name has symbols and spaces, its distance is that of a slow model" (
+  phrase: Phrase,
+  other: Phrase,
+) {
+  name = symbol_candidate(write(phrase)) else return
+  mark = Wording.of(write(other).first_bytes(4))
+  if mark.key == "" { return }
+  expect distance(name, mark.letters, [0], [mark.letters.size])
+    == slow_symbol_distance(name.name, 0, mark.key)
+
+  parts = mark.word_edges.flat_map(start => {
+    mark.word_edges.filter(end => end > start).map(end => "{mark.key[start..end]}")
+  })
+
+  expect distance(name, mark.letters, mark.word_edges, mark.word_edges)
+    == parts.filter_map(part => slow_symbol_distance(name.name, 0, part)).min()
 }

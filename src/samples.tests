@@ -29,3 +29,62 @@ pub fn substring(text: Str) -> Search { Search { kind: :substring, text } }
 pub fn mark(number: Str, name: Str, classes: [Int] = [11], status: Str = "live") -> Mark {
   Mark { number, name, owner: "Acme", status, classes: copy classes }
 }
+
+// ## Names with symbols
+
+pub table Stroke | text: Str {
+  c              | "c"
+  k              | "k"
+  i              | "i"
+  t              | "t"
+  space          | " "
+  ampersand      | "&"
+  plus           | "+"
+}
+
+pub type Phrase = List<Stroke> where 1 <= it.size <= 6
+
+pub fn write(phrase: Phrase) -> Text { phrase.map(stroke => "{stroke.text}").join("") }
+
+// Each rule's spellings, and its place.
+const symbol_rules: List<(Text, Text)> = [
+  ("& i ti", "anywhere"),
+  ("+ & t", "end"),
+  ("+ k", "start"),
+  ("c k ck", "anywhere"),
+]
+
+// Returns none for a name that has no letter.
+pub fn symbol_candidate(name: Str) -> Candidate? {
+  list = symbol_rules.map(((alike, place)) => {
+    "\{\"alike\": [\"{alike.replace(" ", `", "`)}\"], \"at\": \"{place}\"\}"
+  })
+
+  parsed = rules.parse("\{\"spellings\": [{list.join(", ")}]\}") catch e { panic("{e}") }
+  Candidate.of(name, [11], parsed) catch _ { return none }
+}
+
+pub fn letters_of(text: Str) -> Text { text.replace(" ", "").replace("&", "").replace("+", "") }
+
+// A slow model of `symbol_rules`, on a name as it's written. Returns each change that begins at
+// this position, as where it ends and the letters that it puts there.
+pub fn changes_at(name: Str, start: Int) -> List<(Int, Text)> {
+  var found = List<(Int, Text)>()
+  for end in start + 1..=name.size {
+    part = name[start..end]
+    is_letters = name[start].is_letter() and name[end - 1].is_letter()
+    is_word = part == letters_of(part)
+      and (start == 0 or not name[start - 1].is_letter())
+      and (end == name.size or not name[end].is_letter())
+    for (alike, place) in symbol_rules {
+      if not alike.words().has(if is_letters { letters_of(part) } else { "{part}" }) { continue }
+      if place == "start" and letters_of(name[..start]) != "" { continue }
+      if place == "end" and letters_of(name[end..]) != "" { continue }
+      for other in alike.words() {
+        if letters_of(other) != "" or is_word { found.push((end, letters_of(other))) }
+      }
+    }
+  }
+
+  found
+}

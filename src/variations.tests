@@ -1,4 +1,6 @@
-import ./samples { Word, candidate, spell, studio_rules }
+import ./samples {
+  Phrase, Word, candidate, changes_at, letters_of, spell, studio_rules, symbol_candidate, write,
+}
 
 fn spelled(name: Str, max_changes: Size) -> Text {
   candidate(name).variations(max_changes).map(v => "{v.key}:{v.changes}").join(" ")
@@ -42,6 +44,36 @@ test "the variations are those of a slow model, each once and with its fewest ch
   }
 
   found = candidate(spell(word)).variations(max_changes)
+  expect Map.of(found, v => (v.key, v.changes)) == expected and found.size == expected.size
+  expect found.map(v => v.changes).is_sorted()
+}
+
+fn all_symbol_spellings(name: Str, at: Int) -> List<(Text, Int)> {
+  if at == name.size { return [("", 0)] }
+  kept = letters_of(name[at..at + 1])
+  var found = all_symbol_spellings(name, at + 1).map(((tail, changes)) => (kept + tail, changes))
+  for (end, letters) in changes_at(name, at) {
+    for (tail, changes) in all_symbol_spellings(name, end) {
+      found.push((letters + tail, changes + 1))
+    }
+  }
+
+  found
+}
+
+test "wherever a name has symbols and spaces, its variations are those of a slow model" (
+  phrase: Phrase,
+) {
+  name = symbol_candidate(write(phrase)) else return
+  max_changes = each(1, 2, 6)
+  var expected = Map<Text, Int>()
+  for (key, changes) in all_symbol_spellings(name.name, 0) {
+    if key != "" and changes <= max_changes {
+      expected[key] = min(changes, expected.get(key) else changes)
+    }
+  }
+
+  found = name.variations(max_changes)
   expect Map.of(found, v => (v.key, v.changes)) == expected and found.size == expected.size
   expect found.map(v => v.changes).is_sorted()
 }
