@@ -10,9 +10,6 @@
 - **How does a register say that it capped an answer?** Here it's by a total that counts every match.
   If its total counts only what it sent, every capped search passes for a full one. The alternative
   is to be told each register's cap, and to distrust any answer of that size.
-- **Can a symbol stand for letters?** Here symbols are dropped, and a rule can't have one as a
-  spelling. So Salt & Pepper is reported clear beside SALT AND PEPPER, and Ca$h beside CASH, unless
-  the studio screens those spellings too. The alternative is to allow rules such as `["&", "and"]`.
 - **Is a mark close if it has a variation inside a longer word, or the name's words in another
   order?** Here neither earns anything. For Kwik Lite, KWIKLYTE ZONE is listed, but KWIKLYTEZONE and
   LITE KWIK are left off even when they're found. Counting them would lengthen the shortlist.
@@ -39,7 +36,12 @@
 
 ## Other rules
 - A name is refused if it isn't UTF-8 or has a U+FFFD, since one of its letters has been lost.
-- Changes apply to the name's own letters, and don't overlap or build on each other.
+- Changes apply to the name's own letters and symbols, and don't overlap or build on each other. A
+  variation with no letter or digit is dropped.
+- A rule's symbol is one Unicode character, and matches only itself: & isn't ＆, and ' isn't ’. Each
+  one in a name is its own change, so C++ can be cplus or cplusplus.
+- Spaces, symbols and punctuation all end a word. A symbol stands for one word, and not for several,
+  so with `["%", "per cent"]` it stands for Percent but not for Per Cent.
 - The names' own spellings are searched first, and a request is kept back for each. One whose search
   failed waits until the others have had their turn. After them, variations with fewer changes weigh
   more.
@@ -47,6 +49,7 @@
 - Resemblance is an edit distance, in which a change that the rules allow costs a quarter of any
   other. A match among other words loses 10 points. A name of four letters or more that's inside
   the other scores from 65 to 90. A mark under 65 isn't close, and is left off.
+- A symbol can't stand for the whole of a name in resemblance, or And would be close to every mark.
 - The score is the resemblance, times 80% for related goods or a mark with no classes, 50% for
   other goods, and 50% again for a dead mark. Ties go by register, national first, and then by
   number, as text.

@@ -45,6 +45,14 @@ It exits with 0 if every variation was checked, and with 1 if some weren't, what
 in an `alike` list can stand for any other, anywhere in a name unless `at` is `start` or `end`.
 Classes that share a group in `related_classes` are related goods.
 
+A spelling can also be one symbol or punctuation mark, as in `["&", "and"]` or `["$", "s"]`. Wherever
+a name has that symbol, the rule's other spellings can stand for it, so Ca$h finds CASH. A symbol is at
+the start if no letter or digit comes before it, and at the end if none follows.
+
+**In the other direction, a symbol stands only for a whole word of the name.** Oak and Ember finds
+OAK & EMBER, but Panda gains nothing, and Cash has no variation for CA$H. Variations are letters and
+digits alone, so that one is `oakember`, and a match that needs such a change isn't exact.
+
 ## What a register has to offer
 
 `GET URL/marks?prefix=kwi` and `GET URL/marks?substring=lite` search the marks' names, ignoring
@@ -63,7 +71,7 @@ that finish: nothing proves that the command can't panic or run out of memory.
 | Proved | Where the proof stops, and tests take over |
 |-|-|
 | A search is full just when its answer was a 200 that could be read, with as many marks as its total and none twice. | Which URL a search goes to, and which JSON counts as readable. |
-| A name's unchecked variations are exactly those that, at either register, no full search covered. Its own spelling is always one of its variations. | Making the other variations, which is tested against a slow model. |
+| A name's unchecked variations are exactly those that, at either register, no full search covered. Its own spelling is always one of its variations, and none is empty. | Making the other variations, which is tested against a slow model. |
 | Every mark in a full or capped answer is compared with every name, even if the register failed afterward. None is made up, or put down to the wrong register. | Reducing a name to its letters and digits. |
 | Each registration that resembles a name by 65 or more is listed under it or counted as not shown, once, and no other is. | Measuring resemblance. Its edit distance is tested against a slow model. |
 | An exact match that shares a class, and has none of the seven dead statuses, is marked CONFLICT, and nothing else is. Conflicts come first and are never cut. The rest go by score, and are cut just to fit `--top`. | The scores, the order of ties, and which version is listed when a registration that's no conflict changed between answers. |

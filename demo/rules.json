@@ -14,6 +14,7 @@
     {"alike": ["l", "ll"]},
     {"alike": ["m", "mm"]},
     {"alike": ["4", "for"]},
+    {"alike": ["&", "and"]},
     {"alike": ["ex", "x"], "at": "start"}
   ],
   "related_classes": [[9, 11], [9, 42], [18, 25], [29, 30, 43]]

@@ -11,6 +11,23 @@ pub fn words(name: Str) -> List<Text> {
 // Returns the form in which a name is searched for and compared: "Café Noir™" is "cafenoir".
 pub fn key(name: Str) -> Text { words(name).join("") }
 
+// Returns each symbol and punctuation mark in a name, with how many of the key's letters precede
+// it.
+pub fn symbols(name: Str) -> List<(Char, Size)> {
+  parts = unicode.split_where(name, is_separator)
+  var found = List<(Char, Size)>(), letters: Size = 0
+  for at, c in name.char_list().filter(is_separator) {
+    letters += fold(parts[at]).char_count()
+    if unicode.is_punctuation_or_symbol(c) { found.push((c, letters)) }
+  }
+
+  found
+}
+
+pub fn is_symbol(text: Str) -> Bool {
+  text.char_list() is [c] and unicode.is_punctuation_or_symbol(c)
+}
+
 fn is_separator(c: Char) -> Bool {
   c.is_space() or c.is_unsafe_to_print() or unicode.is_punctuation_or_symbol(c)
 }

@@ -51,3 +51,7 @@ test "digits and other alphabets are kept" {
 
 expect key("& !") == ""
 expect words("Kwik-Lite\u{a0} Pro.") == ["kwik", "lite", "pro"]
+
+test "a symbol's place is counted in the key's letters" {
+  expect symbols("¡Straße & ½ e\u{301}++") == [('¡', 0), ('&', 7), ('+', 10), ('+', 10)]
+}

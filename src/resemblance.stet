@@ -1,5 +1,6 @@
 // How much a registered name resembles a candidate, from 0 to 100.
 import ./names
+import ./rules { Symbol }
 import ./variations { Candidate }
 
 pub type Percent = Int where 0 <= it <= 100
@@ -23,8 +24,8 @@ pub fn Wording.of(name: Str) -> Wording {
   Wording { key: names.key(name), letters, word_edges }
 }
 
-// A change that the studio's rules allow costs a quarter of any other. Since a swap takes up at
-// least one letter, every variation of a name scores 75 or more.
+// A change that the studio's rules allow costs a quarter of any other. So a variation scores 75 or
+// more, unless it both drops a word and spells out a symbol.
 const swap_cost = 1
 const edit_cost = 4
 
@@ -57,49 +58,82 @@ fn containment(candidate: Candidate, mark: Wording) -> Int {
 }
 
 // Returns the least cost of turning the candidate into a part of `letters` that begins at one of
-// `starts` and stops at one of `ends`. This is edit distance, with the rules' swaps as extra moves.
+// `starts` and stops at one of `ends`. This is edit distance, with the rules' changes as extra
+// moves.
 fn distance(candidate: Candidate, letters: [Char], starts: [Int], ends: [Int]) -> Int {
   name = candidate.letters
   width = letters.size + 1
 
   // costs[i * width + j] is the least cost found of turning name[..i] into a part that stops at j.
   // Each starts out dearer than replacing every letter.
-  var costs = List.filled((name.size + 1) * width, edit_cost * (name.size + width))
-  for start in starts { costs[start] = 0 }
+  dearest = u32(edit_cost * (name.size + width))
+  var costs = List.filled((name.size + 1) * width, Cost { least: dearest, paired: dearest })
+  for start in starts { costs[start].least = 0 }
 
   for i in 0..=name.size {
     for j in 0..width {
       at = i * width + j
-      if i > 0 { lower(edit costs, at, at - width, edit_cost) }
-      if j > 0 { lower(edit costs, at, at - 1, edit_cost) }
+      var cost = costs[at]
+      if i > 0 { cost.skip(costs[at - width], edit_cost) }
+      if j > 0 { cost.skip(costs[at - 1], edit_cost) }
       if i > 0 and j > 0 {
-        lower(
-          edit costs,
-          at,
-          at - width - 1,
-          if name[i - 1] == letters[j - 1] { 0 } else { edit_cost },
-        )
+        cost.pair(costs[at - width - 1], if name[i - 1] == letters[j - 1] { 0 } else { edit_cost })
       }
 
       is_transposed =
         i > 1 and j > 1 and name[i - 1] == letters[j - 2] and name[i - 2] == letters[j - 1]
-      if is_transposed { lower(edit costs, at, at - 2 * width - 2, edit_cost) }
+      if is_transposed { cost.pair(costs[at - 2 * width - 2], edit_cost) }
+      costs[at] = cost
+    }
+
+    for symbol in candidate.symbols {
+      if symbol.at == i {
+        spell_out(edit costs[i * width..(i + 1) * width], symbol, letters)
+      }
     }
 
     for swap in candidate.swaps {
       if swap.start != i { continue }
       for j in 0..=letters.size - swap.replacement.size {
         end = j + swap.replacement.size
-        if letters[j..end] == swap.replacement {
-          lower(edit costs, swap.end * width + end, i * width + j, swap_cost)
+        if end == j {
+          costs[swap.end * width + end].skip(costs[i * width + j], swap_cost)
+        } else if letters[j..end] == swap.replacement {
+          costs[swap.end * width + end].pair(costs[i * width + j], swap_cost)
         }
       }
     }
   }
 
-  ends.map(end => costs[name.size * width + end]).min() else panic("a part has somewhere to stop")
+  ends.map(end => Int(costs[name.size * width + end].paired)).min()
+    else panic("a part has somewhere to stop")
 }
 
-fn lower(edit costs: [Int], target: Int, source: Int, step: Int) {
-  costs[target] = min(costs[target], costs[source] + step)
+// A symbol takes up none of the name's letters, so its moves stay within one row of the costs.
+fn spell_out(edit row: [Cost], symbol: Symbol, letters: [Char]) {
+  // Going backward keeps it from being spelled out twice.
+  for end in reverse 0..row.size {
+    for spelling in symbol.spellings {
+      start = end - spelling.size
+      if start >= 0 and letters[start..end] == spelling { row[end].pair(row[start], swap_cost) }
+    }
+  }
+
+  for j in 1..row.size { row[j].skip(row[j - 1], edit_cost) }
+}
+
+// `paired` counts only the ways in which some of the name stands for some of the mark. Otherwise a
+// name such as Plus could be dropped for a symbol, and resemble the start of every mark.
+type Cost { least: u32, paired: u32 }
+
+// A move that passes over letters on one side alone.
+fn Cost.skip(edit self, source: Cost, step: u32) {
+  @least = min(@least, source.least + step)
+  @paired = min(@paired, source.paired + step)
+}
+
+// A move that takes some of the name for some of the mark.
+fn Cost.pair(edit self, source: Cost, step: u32) {
+  @least = min(@least, source.least + step)
+  @paired = min(@paired, source.least + step)
 }

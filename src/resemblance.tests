@@ -27,6 +27,11 @@ test "a different name, or one with no letters, scores little" {
   expect compare("Kwiklite", each("Banana", "***", "", "無印良品")) == 0
 }
 
+test "a name that a symbol can stand for doesn't resemble every mark" {
+  name = symbol_candidate("Ti") else panic("it has letters")
+  expect score(name, Wording.of(each("Banana", "Red Fox", "***"))) == 0
+}
+
 test "every variation scores at least 75, and only the name itself 100" (word: Word) {
   for variation in candidate(spell(word)).variations(6) {
     found = compare(spell(word), variation.key)

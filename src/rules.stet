@@ -5,7 +5,9 @@ import ./names
 // A class of goods or services, in the Nice classification.
 pub type Class = Int where 1 <= it <= 45, "must be a Nice class, from 1 to 45"
 
-type Spelling = Text where names.key(it) != "", "needs a letter or a digit"
+type Spelling = Text
+  where names.key(it) != "" or names.is_symbol(it), "needs a letter or a digit, or to be one symbol"
+
 type Spellings = List<Spelling> where it.size >= 2, "needs at least two spellings"
 type Place = anywhere | start | end
 
@@ -23,15 +25,19 @@ pub Rules is Json
 // A misspelled field is refused, since skipping it would silently leave variations out.
 pub fn parse(text: [u8]) -> Rules { json.decode_strict<Rules>(text) }
 
-// One change that the rules allow in a name: its letters in start..end become `replacement`.
+// One change that the rules allow in a name: its letters in start..end become `replacement`. That's
+// empty if a symbol stands for them, since the registers ignore symbols.
 pub data Swap { start: Size, end: Size, replacement: List<Char> } where start < end
 
-// Returns each swap that the rules allow in these letters, which are those of a name's key.
-pub fn Rules.swaps(self, letters: [Char]) -> List<Swap> {
+// Returns each swap that the rules allow in the letters of this name's key.
+pub fn Rules.swaps(self, name: Str) -> List<Swap> {
+  words = names.words(name)
+  letters = names.key(name).char_list()
   var swaps = List<Swap>()
   for rule in @sounds + @spellings {
     spellings = rule.alike.map(spelling => names.key(spelling).char_list())
     for spelling in spellings {
+      if spelling.is_empty() { continue }
       for start in 0..=letters.size - spelling.size {
         end = start + spelling.size
         if letters[start..end] != spelling or not rule.at.allows(start, end, letters.size) {
@@ -39,6 +45,7 @@ pub fn Rules.swaps(self, letters: [Char]) -> List<Swap> {
         }
 
         for replacement in spellings {
+          if replacement.is_empty() and not is_word(words, start, end) { continue }
           if replacement != spelling { swaps.push_unique(Swap { start, end, replacement }) }
         }
       }
@@ -46,6 +53,43 @@ pub fn Rules.swaps(self, letters: [Char]) -> List<Swap> {
   }
 
   swaps
+}
+
+// Whether the letters in start..end are just one of these words.
+fn is_word(words: [Text], start: Int, end: Int) -> Bool {
+  var at = 0
+  for word in words {
+    if at == start { return at + word.char_count() == end }
+    at += word.char_count()
+  }
+
+  false
+}
+
+// A symbol that comes after `at` of a name's letters. One change puts one of `spellings` there.
+pub data Symbol { at: Size, spellings: List<List<Char>> }
+
+// Returns the symbols in this name that the rules can spell out, in order.
+pub fn Rules.symbols(self, name: Str) -> List<Symbol> {
+  size = names.key(name).char_count()
+  all_rules = @sounds + @spellings
+  var symbols = List<Symbol>()
+  for (symbol, at) in names.symbols(name) {
+    var spellings = List<List<Char>>()
+    for rule in all_rules {
+      if not rule.alike.any(each => each == "{symbol}") or not rule.at.allows(at, at, size) {
+        continue
+      }
+
+      for key in rule.alike.map(spelling => names.key(spelling)) {
+        if key != "" { spellings.push_unique(key.char_list()) }
+      }
+    }
+
+    if not spellings.is_empty() { symbols.push(Symbol { at, spellings }) }
+  }
+
+  symbols
 }
 
 fn Place.allows(self, start: Int, end: Int, size: Int) -> Bool {

@@ -1,5 +1,5 @@
 fn swaps_in(name: Str, rules_text: Str) -> List<Text> {
-  parse(rules_text).swaps(name.char_list()).map(swap => {
+  parse(rules_text).swaps(name).map(swap => {
     "{swap.start}..{swap.end} {Text.from_chars(swap.replacement)}"
   })
 }
@@ -19,6 +19,20 @@ test "rules are compared as names are, and a swap that two of them allow is list
   expect swaps_in("f", both) == ["0..1 ph"]
 }
 
+test "a symbol stands only for one whole word" {
+  ampersand = `{"spellings": [{"alike": ["&", "and"]}]}`
+  expect swaps_in(each("Öl and Co", "Öl-AND-Co"), ampersand) == ["2..5 "]
+  expect swaps_in(each("Panda", "Andy", "Band", "A nd"), ampersand) == []
+}
+
+test "a spelling with no letter or digit has to be one symbol or punctuation mark" {
+  template = `{"sounds": [{"alike": ["c", "_"]}]}`
+  _ = parse(template.replace("_", each("&", "-", "€", "™", "’", "🔥")))
+  expect parse(
+    template.replace("_", each("", " ", "&&", "& ", "\u{a0}", "\u{200b}", "\u{301}"))
+  ) fails json.Error { .. }
+}
+
 test "related classes aren't chained" {
   rules = parse(`{"related_classes": [[9, 42], [42, 35]]}`)
   expect rules.are_related(9, 42) and rules.are_related(42, 9) and rules.are_related(35, 42)
@@ -30,7 +44,6 @@ test "a mistake in the rules is refused" {
     each(
       `{"sound": []}`,
       `{"sounds": [{"alike": ["c"]}]}`,
-      `{"sounds": [{"alike": ["c", "-"]}]}`,
       `{"sounds": [{"alike": ["c", "k"], "at": "middle"}]}`,
       `{"related_classes": [[9, 46]]}`,
       "",

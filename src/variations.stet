@@ -1,7 +1,7 @@
 // A candidate name, and the other ways to spell it that the studio's rules allow.
 import system
 import ./names
-import ./rules { Class, Rules, Swap }
+import ./rules { Class, Rules, Swap, Symbol }
 
 pub type Candidate {
   pub readonly name: Text,  // as the studio wrote it
@@ -9,6 +9,7 @@ pub type Candidate {
   pub readonly classes: List<Class>,
   pub readonly letters: List<Char>,  // the key's
   pub readonly swaps: List<Swap>,
+  pub readonly symbols: List<Symbol>,
 } where key != ""
   claim @key == names.key(@name)
   claim not is_damaged(@name)
@@ -29,46 +30,63 @@ pub fn Candidate.of(name: Str, classes: [Class], rules: Rules) -> Candidate {
   if is_damaged(name) { fail BadName.damaged }
   key = names.key(name)
   if key == "" { fail BadName.blank }
-  letters = key.char_list()
-  Candidate { name, key, classes: copy classes, letters, swaps: rules.swaps(letters) }
+  Candidate {
+    name,
+    key,
+    classes: copy classes,
+    letters: key.char_list(),
+    swaps: rules.swaps(name),
+    symbols: rules.symbols(name),
+  }
 }
 
-// A key, and the fewest swaps that lead to it. The name's own spelling is the one with no changes.
+// A key, and the fewest changes that lead to it. The name's own spelling is the one with none.
 pub data Variation { key: Text, changes: Int }
 
-// The start of a variation. The name's letters from `next` on haven't been spelled yet.
-type Stem { text: Text, next: Size }
+// The start of a variation. The name's letters from `next` on haven't been spelled yet. Symbols in
+// a row all come before the same letter, so `next_symbol` says which of those have been passed.
+type Stem { text: Text, next: Size, next_symbol: Size = 0 }
 
-// Returns each key that up to `max_changes` swaps make of the name, once, with the nearest first.
-// Swaps don't overlap, and apply only to the name's own letters, never to another swap's result.
+// Returns each key that up to `max_changes` changes make of the name, once, with the nearest first.
+// Changes don't overlap, and apply only to the name itself, never to another change's result.
 pub fn Candidate.variations(self, max_changes: Size) -> List<Variation> {
   // Were the name's own spelling left out, it could go unsearched with no gap to show for it.
   claim result.has(Variation { key: @key, changes: 0 })
+  claim every variation in result { variation.key != "" }
 
   var fewest_changes = Map<Text, Int>.of_pairs([(@key, 0)])
   var stems = Set.of([Stem { text: "", next: 0 }]), changes = 0
   while not stems.is_empty() {
-    invariant fewest_changes.get(@key) == 0
+    invariant fewest_changes.get(@key) == 0 and not fewest_changes.has("")
 
     for stem in stems {
-      _ = fewest_changes.get_or_insert(stem.text + Text.from_chars(@letters[stem.next..]), changes)
+      key = stem.text + Text.from_chars(@letters[stem.next..])
+      if key != "" { _ = fewest_changes.get_or_insert(key, changes) }
     }
 
     if changes == max_changes { break }
-    stems = @with_another_swap(stems)
+    stems = @with_another_change(stems)
     changes += 1
   }
 
   fewest_changes.map((key, fewest) => Variation { key, changes: fewest })
 }
 
-fn Candidate.with_another_swap(self, stems: Set<Stem>) -> Set<Stem> {
+fn Candidate.with_another_change(self, stems: Set<Stem>) -> Set<Stem> {
   var longer = Set<Stem>()
   for stem in stems {
     for swap in @swaps {
       if swap.start < stem.next { continue }
       added = Text.from_chars(@letters[stem.next..swap.start] + swap.replacement)
       longer.add(Stem { text: stem.text + added, next: swap.end })
+    }
+
+    for index, symbol in @symbols {
+      if symbol.at < stem.next or index < stem.next_symbol { continue }
+      for spelling in symbol.spellings {
+        added = Text.from_chars(@letters[stem.next..symbol.at] + spelling)
+        longer.add(Stem { text: stem.text + added, next: symbol.at, next_symbol: index + 1 })
+      }
     }
   }
 
