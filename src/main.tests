@@ -15,7 +15,8 @@ shared type Registers {
   national: List<Mark> = [],
   international: List<Mark> = [],
   cap: Int = 2,
-  malformed: Text? = none,  // the number of a mark that spoils any answer that matches it
+  malformed: Text? = none,        // the number of a mark that spoils any answer that matches it
+  national_answer: Text? = none,  // what that register sends, whatever it's asked
   requests: Map<Text, Int> = Map(),
 }
 
@@ -23,6 +24,10 @@ Registers is Peers {
   fn respond(edit self, request: PeerRequest) -> FakeResponse {
     expect request.route == ["GET", "marks"] and request.query.size == 1
     @requests.increment(request.peer)
+    if request.peer == "national" and @national_answer is some(body) {
+      return FakeResponse { body }
+    }
+
     held = if request.peer == "national" { @national } else { @international }
     found = held.filter(each => {
       key = each.name.lower_ascii().replace(" ", "").replace("-", "").replace("&", "")
@@ -298,6 +303,39 @@ test "a symbol's change counts toward --changes, obeys `at`, and makes no empty 
     run = run_screen("--changes 1 --national-requests 0 '{name}'")
     expect section_of(name, run).ends_with("(national: not searched):\n  {unchecked}\n")
     expect run.exit_code == 1
+  })
+}
+
+test "a malformed mark doesn't hide the one beside it, and leaves the name unchecked" {
+  with_registers(() => {
+    total = each(2, 1)
+    lumo = `{"number": "N1", "name": "LUMO", "owner": "Acme", "status": "live", "classes": [11]}`
+    lumos = `{"number": "N2", "name": "LUMOS", "owner": "Acme", "status": "live", "classes": null}`
+    Peers.national_answer = "\{\"total\": {total}, \"marks\": [{lumo}, {lumos}]\}"
+    Peers.international = []
+    write_file("rules.json", `{}`)
+    expect run_screen("Lumo") == CommandResult {
+      exit_code: 1,
+      stdout: """
+        == Lumo, in class 11 ==
+        Score  Match     Goods  Status  Mark  Register  Number  Classes  Owner
+          100  CONFLICT  same   live    LUMO  national  N1      11       Acme
+
+        Variations checked at both registers: 0 of 1.
+        WARNING: the name's own spelling wasn't checked, so an exact match may be missing.
+        Not checked (national: results capped):
+          lumo
+
+        == Searches of the national register ==
+        prefix  lumo  capped: 1 of {total}, 1 unreadable
+
+        == Searches of the international register ==
+        prefix  lumo  full: 0 marks
+
+        """,
+    }
+
+    expect Peers.requests.get("national") == 1
   })
 }
 
