@@ -67,6 +67,47 @@ test "one malformed mark fails the whole answer" {
   expect answer("\{\"total\":2,\"marks\":{one_mark.trim_suffix("]")},{malformed}]\}") is :failed(_)
 }
 
+// Each kind of thing that's JSON, but isn't a mark.
+table Flaw     | text: Str {
+  no_number    | `{"name":"Kwik","status":"live","classes":[11]}`
+  no_name      | `{"number":"8","status":"live","classes":[11]}`
+  no_status    | `{"number":"8","name":"Kwik","classes":[11]}`
+  no_classes   | `{"number":"8","name":"Kwik","status":"live"}`
+  empty_number | `{"number":"","name":"Kwik","status":"live","classes":[]}`
+  bare_number  | `{"number":8,"name":"Kwik","status":"live","classes":[]}`
+  null_classes | `{"number":"8","name":"Kwik","status":"live","classes":null}`
+  named_class  | `{"number":"8","name":"Kwik","status":"live","classes":["lamps"]}`
+  huge_class   | `{"number":"8","name":"Kwik","status":"live","classes":[1e999]}`
+  odd_owner    | `{"number":"8","name":"Kwik","owner":{},"status":"live","classes":[]}`
+  two_names    | `{"number":"8","name":"Kwik","name":"Quick","status":"live","classes":[]}`
+  null         | `null`
+  string       | `"Kwik"`
+  list         | `[[]]`
+}
+
+// An item that's none stands for a well-formed mark.
+test "an answer keeps each well-formed mark, and is full only if it has no other" (
+  items: List<Flaw?>,
+) {
+  var marks = List<searches.Mark>(), written = List<Text>()
+  for at, item in items {
+    if item is some(flaw) {
+      written.push(flaw.text)
+    } else {
+      marks.push(mark("{at}", "Kwik"))
+      written.push(one_mark[1..one_mark.size - 1].replace("7", "{at}"))
+    }
+  }
+
+  total = each(0, marks.size, items.size, items.size + 1)
+  outcome = answer("\{\"total\":{total},\"marks\":[{written.join(",")}]\}")
+  if total == marks.size and total == items.size {
+    expect outcome == :full(marks)
+  } else {
+    expect outcome is :capped(page) and page.total == total and page.marks == marks
+  }
+}
+
 test "an answer may have 16 MiB, and no more" {
   empty = `{"total":0,"marks":[]}`
   largest = empty.pad_end(16 << 20)
