@@ -13,9 +13,6 @@
 - **Is a mark close if it has a variation inside a longer word, or the name's words in another
   order?** Here neither earns anything. For Kwik Lite, KWIKLYTE ZONE is listed, but KWIKLYTEZONE and
   LITE KWIK are left off even when they're found. Counting them would lengthen the shortlist.
-- **Should one malformed mark fail its whole answer?** Here it does, so the good marks beside it
-  aren't listed, and it can fail four searches in a row and end that register's survey. The gaps are
-  reported. The alternative is to keep the good marks and count the search as not full.
 - **What is "the same kind of goods"?** Here it's a shared Nice class. The wording of the goods
   isn't compared. So an exact live match with no classes is no conflict, and `--top` can cut it.
 - **Is a mark that both registers hold one registration or two?** Here it's two, since nothing says
@@ -25,14 +22,15 @@
 
 ## Rules that must always hold
 1. A variation counts as checked only when a search that covers it returned in full, and it has to
-   be so at both registers.
+   be so at both registers. An answer with a mark that couldn't be read never checks a variation.
 2. Every variation that wasn't checked is in the report, so silence never passes for a clear name.
 3. An exact live match in the same kind of goods always ranks first, and is never cut from the
    shortlist.
 4. The same registration appears once for each candidate name, however many searches found it.
 5. A register never gets more requests than the studio allowed, counting those that failed.
-6. A close mark in an answer that could be read is never lost, even if its search was capped or the
-   register failed afterward. It's listed, or counted among those that `--top` cut.
+6. A close mark in an answer that could be read is never lost, even if its search was capped, a
+   mark beside it was malformed or the register failed afterward. It's listed, or counted among
+   those that `--top` cut.
 
 ## Other rules
 - A name is refused if it isn't UTF-8 or has a U+FFFD, since one of its letters has been lost.
@@ -56,8 +54,9 @@
 - A mark is dead if its status is dead, expired, abandoned, cancelled, canceled, withdrawn or
   refused. Any other status counts as live, including pending.
 - If a registration differs between two answers, the version that ranks higher is listed.
-- A request may take 30 seconds, and its answer 16 MiB. Redirects aren't followed. An answer that
-  has a malformed mark fails as a whole.
+- A request may take 30 seconds, and its answer 16 MiB. Redirects aren't followed.
+- An answer fails as a whole if it isn't JSON in UTF-8, or its total or its list can't be read. One
+  with a malformed mark is no failure, and isn't tried again, though narrower searches may follow.
 - A search that a register rejects is taken to be too wide, so no wider one is tried. If it was
   really too long, its variations stay unchecked, with requests to spare.
 - A search that fails is tried at most once more. After four failures in a row, or a Retry-After of

@@ -63,6 +63,9 @@ and `owner` is optional. A 400 or 422 means that the register won't run that sea
       {"number": "N-1002", "name": "Kwik-Lite", "owner": "Brightside Ltd", "status": "live", "classes": [9, 11]}
     ]}
 
+If a mark is malformed, the others are kept, but the answer counts as capped whatever its total, so
+it checks no variation. The log then says, for example, `capped: 1 of 2, 1 unreadable`.
+
 ## What's proved, and what's only tested
 
 The proofs follow a mark from a register's answer to the text that's printed. They're about runs
@@ -70,7 +73,7 @@ that finish: nothing proves that the command can't panic or run out of memory.
 
 | Proved | Where the proof stops, and tests take over |
 |-|-|
-| A search is full just when its answer was a 200 that could be read, with as many marks as its total and none twice. | Which URL a search goes to, and which JSON counts as readable. |
+| A search is full just when its answer was a 200 that could be read, with as many marks as its total, none twice and none malformed. Every well-formed mark in its list is kept, whatever is beside it. | Which URL a search goes to, and which JSON counts as readable or as a well-formed mark. |
 | A name's unchecked variations are exactly those that, at either register, no full search covered. Its own spelling is always one of its variations, and none is empty. | Making the other variations, which is tested against a slow model. |
 | Every mark in a full or capped answer is compared with every name, even if the register failed afterward. None is made up, or put down to the wrong register. | Reducing a name to its letters and digits. |
 | Each registration that resembles a name by 65 or more is listed under it or counted as not shown, once, and no other is. | Measuring resemblance. Its edit distance is tested against a slow model. |

@@ -5,7 +5,7 @@ import server/scenarios {
   write_file,
 }
 import ./samples { mark, rules_text }
-import ./searches { Mark, Page }
+import ./searches { Mark }
 
 with scenarios
 
@@ -15,7 +15,7 @@ shared type Registers {
   national: List<Mark> = [],
   international: List<Mark> = [],
   cap: Int = 2,
-  malformed: Text? = none,        // the number of a mark that spoils any answer that matches it
+  spoiler: Text? = none,          // the number of a mark that spoils any answer that matches it
   national_answer: Text? = none,  // what that register sends, whatever it's asked
   requests: Map<Text, Int> = Map(),
 }
@@ -35,13 +35,12 @@ Registers is Peers {
       key.contains(request.query.get("substring") else panic("there are two kinds of search"))
     })
 
-    if found.any(each => each.number == @malformed) {
-      return FakeResponse { body: `{"total": 1, "marks": [{"name": null}]}` }
+    if found.any(each => each.number == @spoiler) {
+      return FakeResponse { body: `{"total": 1, "marks": null}` }
     }
 
-    FakeResponse {
-      body: json.encode(Page { total: found.size, marks: copy found.first_items(@cap) }),
-    }
+    marks = json.encode(copy found.first_items(@cap))
+    FakeResponse { body: "\{\"total\": {found.size}, \"marks\": {marks}\}" }
   }
 }
 
@@ -194,7 +193,7 @@ test "a register that doesn't answer checks nothing, and the other's marks are s
 
 test "one name's failing searches don't keep another name's exact match from being found" {
   with_registers(() => {
-    Peers.malformed = "W1"
+    Peers.spoiler = "W1"
     run = run_screen("--international-requests {each(2, 20)} {each("Kodama Lumo", "Lumo Kodama")}")
     expect rows_of(section_of("Lumo", run))
       == ["100 CONFLICT same live Lumo international W2 11 Acme"]

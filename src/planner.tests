@@ -3,19 +3,19 @@ import ./samples { Word, candidate, mark, prefix, spell, substring }
 import ./searches { Page }
 
 // Plans against a register that holds marks with these keys, and returns at most `cap` at a time.
-// A request fails if `failing` is true at its position, or if it covers a key in `malformed`.
+// A request fails if `failing` is true at its position, or if it covers a key in `spoilers`.
 fn plan(
   variations: [Variation],
   held: [Text],
   cap: Int,
   budget: Int,
   failing: [Bool] = [],
-  malformed: [Text] = [],
+  spoilers: [Text] = [],
 ) -> List<Attempt> {
   var attempts = List<Attempt>()
   while attempts.size < budget {
     search = next_search(variations, attempts, budget - attempts.size) else break
-    if failing.get(attempts.size) == true or malformed.any(key => search.covers(key)) {
+    if failing.get(attempts.size) == true or spoilers.any(key => search.covers(key)) {
       attempts.push(Attempt { search, outcome: :failed("503") })
       continue
     }
@@ -151,7 +151,7 @@ test "a name that no failure touches has its chance before other names fail four
   keys = names.map(word => spell(word))
   variations = keys.flat_map(key => candidate(key).variations(1))
   held = others.map(word => spell(word))
-  var attempts = plan(variations, held, 1, 20, malformed: keys[..each(1, 2)])
+  var attempts = plan(variations, held, 1, 20, spoilers: keys[..each(1, 2)])
   while attempts.count(a => a.outcome is :failed(_)) >= 4 { _ = attempts.pop() }
   for key in keys {
     expect had_its_chance(key, attempts)

@@ -1,6 +1,7 @@
 // Calls a register over HTTP. This is the only module that knows their protocol.
+import json { Json, RawJson }
 import web
-import ./searches { Outcome, Page, Search, is_whole }
+import ./searches { Mark, Outcome, Page, Search, is_whole }
 
 // The client has no retries of its own, since each request has to be counted against the allowance.
 pub type Connection { api: web.Client }
@@ -31,6 +32,17 @@ pub fn Connection.search(self, search: Search) -> Reply {
     }
   }
 
+  // A malformed mark never lets a search pass for full, and never costs a good one its place.
+  claim every web.Response.parse_json<Answer>(_) returned answer {
+    every item in answer.marks {
+      match json.try_decode<Mark>(item.text()) {
+        some(mark) => (result.outcome is :full(marks) and marks.has(mark))
+          or (result.outcome is :capped(page) and page.marks.has(mark))
+        none => result.outcome is :capped(_)
+      }
+    }
+  }
+
   // A response that turns the search down has its Retry-After passed on, even if its body is cut.
   claim before web.Client.send(_, _, request) { request.truncate_body }
   claim any web.Client.send(_, _, _) returned sent {
@@ -58,11 +70,25 @@ pub fn Connection.search(self, search: Search) -> Reply {
   }
 }
 
+// What a register sends. Its marks are read one by one, so that a malformed one spoils no other.
+data Answer is Json { total: Size, marks: List<RawJson> }
+
+fn Answer.page(self) -> Page {
+  claim result.total == @total and result.marks.size + result.unreadable == @marks.size
+  claim every mark in result.marks {
+    any item in @marks { json.try_decode<Mark>(item.text()) == mark }
+  }
+
+  marks = @marks.filter_map(item => json.try_decode<Mark>(item.text()))
+  Page { total: @total, unreadable: @marks.size - marks.size, marks }
+}
+
 // Only a 200 that could be read has marks, and it has all that were read.
 spec fn is_reading_of(outcome: Outcome, response: web.Response) -> Bool {
   match response.status {
-    200 => (outcome is :failed(_) and web.Response.parse_json<Page> failed _)
-      or any web.Response.parse_json<Page>(read) returned page {
+    200 => (outcome is :failed(_) and web.Response.parse_json<Answer> failed _)
+      or any web.Response.parse_json<Answer>(read) returned answer {
+        page = answer.page()
         identical(read, response)
           and outcome == if is_whole(page) { :full(page.marks) } else { :capped(page) }
       }
@@ -83,6 +109,6 @@ fn read_reply(response: web.Response) -> Reply {
 fn read_outcome(response: web.Response) -> Outcome {
   if response.status is 400 | 422 { return :rejected }
   if response.status != 200 { return :failed("HTTP status {response.status}") }
-  page = response.parse_json<Page>() catch e { return :failed(e.operator_message()) }
-  searches.outcome_of(page)
+  answer = response.parse_json<Answer>() catch e { return :failed(e.operator_message()) }
+  searches.outcome_of(answer.page())
 }

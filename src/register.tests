@@ -51,20 +51,11 @@ test "an answer that can't be read is a failure, and never an empty result" {
       `{"total":0}`,
       `{"total":-1,"marks":[]}`,
       `{"total":0,"marks":[`,
-      `{"total":1,"marks":[{"number":"","name":"Kwik","status":"live","classes":[]}]}`,
+      `{"total":0,"marks":null}`,
+      `{"total":0,"marks":{}}`,
+      `{"total":1,"marks":[{"name":Kwik}]}`,
     )
   ) is :failed(_)
-}
-
-test "one malformed mark fails the whole answer" {
-  malformed = each(
-    `{"name":"Kwik","status":"live","classes":[11]}`,
-    `{"number":"8","status":"live","classes":[11]}`,
-    `{"number":"8","name":"Kwik","classes":[11]}`,
-    `{"number":"8","name":"Kwik","status":"live"}`,
-    `{"number":"8","name":"Kwik","status":"live","classes":["lamps"]}`,
-  )
-  expect answer("\{\"total\":2,\"marks\":{one_mark.trim_suffix("]")},{malformed}]\}") is :failed(_)
 }
 
 // Each kind of thing that's JSON, but isn't a mark.
@@ -104,7 +95,8 @@ test "an answer keeps each well-formed mark, and is full only if it has no other
   if total == marks.size and total == items.size {
     expect outcome == :full(marks)
   } else {
-    expect outcome is :capped(page) and page.total == total and page.marks == marks
+    expect outcome is :capped(page)
+      and page == Page { total, marks, unreadable: items.size - marks.size }
   }
 }
 

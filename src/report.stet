@@ -160,6 +160,8 @@ fn search_log(survey: Survey) -> Text {
 fn outcome_text(outcome: Outcome) -> Text {
   match outcome {
     :full(marks) => "full: {marks.size.with_noun("mark", "marks")}"
+    :capped(page) if page.unreadable > 0 =>
+      "capped: {page.marks.size} of {page.total}, {page.unreadable} unreadable"
     :capped(page) => "capped: {page.marks.size} of {page.total}"
     :rejected => "rejected by the register"
     :failed(reason) => "failed: {reason}"

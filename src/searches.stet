@@ -20,11 +20,12 @@ pub fn Search.includes(self, other: Search) -> Bool {
 
 // A registration, as a register describes it. Its number identifies it within that register.
 pub data Mark { number: Number, name: Text, owner: Text?, status: Text, classes: List<Int> }
+pub Mark is Json
 pub type Number = Text where it != "", "can't be empty"
 
-// `total` is how many marks matched. A capped page holds only some of them.
-pub data Page { total: Size, marks: List<Mark> }
-pub Page is Json
+// `total` is how many marks matched. A capped page holds only some of them. `unreadable` counts the
+// malformed marks that came with these.
+pub data Page { total: Size, marks: List<Mark>, unreadable: Size = 0 }
 
 // A mark that's repeated may be in the place of one that was left out, so it spoils the count.
 pub fn Page.is_full(self) -> Bool {
@@ -39,11 +40,11 @@ pub fn Page.is_full(self) -> Bool {
     if not numbers.add(mark.number) { return false }
   }
 
-  @marks.size == @total
+  @marks.size == @total and @unreadable == 0
 }
 
 pub spec fn is_whole(page: Page) -> Bool {
-  page.marks.size == page.total and every j in 0..page.marks.size {
+  page.unreadable == 0 and page.marks.size == page.total and every j in 0..page.marks.size {
     every i in 0..j { page.marks[i].number != page.marks[j].number }
   }
 }
