@@ -338,6 +338,21 @@ test "a malformed mark doesn't hide the one beside it, and leaves the name unche
   })
 }
 
+// Screens Lumo with the national register's address in both settings, each with its own ending.
+fn run_at_national(first: Str, second: Str) -> CommandResult {
+  address = peer_address("national")
+  variables = "NATIONAL_REGISTER_URL={address}{first} INTERNATIONAL_REGISTER_URL={address}{second}"
+  run_command("{variables} --rules rules.json --class 11 Lumo")
+}
+
+test "one register doesn't pass for two" {
+  with_registers(() => {
+    run = run_at_national("", each("/", ""))
+    expect run.exit_code == 2 and run.stdout == "" and Peers.requests.is_empty()
+    expect run.stderr.contains(" NATIONAL_REGISTER_URL and INTERNATIONAL_REGISTER_URL ")
+  })
+}
+
 // Checks a report against the marks that the registers really hold, with none of the program's
 // own reasoning. Each of them is a variation of Kwik, and one is an exact match.
 fn check_report(run: CommandResult) {
