@@ -353,6 +353,29 @@ test "one register doesn't pass for two" {
   })
 }
 
+// The endings in each group make one address, and those in different groups don't.
+const address_groups: List<List<Text>> = [
+  ["", "/"],
+  ["/v1", "/v1/"],
+  ["/v10"],
+  ["/V1"],
+  ["/v1/x/", "/v1/x//"],
+  ["/v1?at=a", "/v1/?at=a"],
+  ["/v1?at=b", "/v1?at=b/"],
+]
+
+test "two settings are refused just when they're one address, and otherwise both are asked" {
+  with_registers(() => {
+    set_peer("national", :status(400))
+    first = each(address_groups)
+    second = each(address_groups)
+    since = checkpoint()
+    run = run_at_national(each(first), each(second))
+    expect (run.exit_code, since.outgoing_calls("GET").size)
+      == if first == second { (2, 0) } else { (1, 2) }
+  })
+}
+
 // Checks a report against the marks that the registers really hold, with none of the program's
 // own reasoning. Each of them is a variation of Kwik, and one is an exact match.
 fn check_report(run: CommandResult) {
