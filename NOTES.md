@@ -17,8 +17,6 @@
   isn't compared. So an exact live match with no classes is no conflict, and `--top` can cut it.
 - **Is a mark that both registers hold one registration or two?** Here it's two, since nothing says
   that their numbers are related.
-- **Should it refuse the same address for both registers?** Here it doesn't, so that register gets
-  both allowances, and the report says "checked at both registers".
 
 ## Rules that must always hold
 1. A variation counts as checked only when a search that covers it returned in full, and it has to
@@ -34,6 +32,8 @@
 
 ## Other rules
 - A name is refused if it isn't UTF-8 or has a U+FFFD, since one of its letters has been lost.
+- In comparing the two addresses, a slash just before a query counts as a final one. Nothing else is
+  overlooked, not even a host's case or a default port.
 - Changes apply to the name's own letters and symbols, and don't overlap or build on each other. A
   variation with no letter or digit is dropped.
 - A rule's symbol is one Unicode character, and matches only itself: & isn't ＆, and ' isn't ’. Each

@@ -39,6 +39,9 @@ don't count as differences, and nor do styled letters and digits, so H₂O is H2
 It exits with 0 if every variation was checked, and with 1 if some weren't, whatever marks it found.
 2 means a mistake in the options, rules or settings, and 3 that the report couldn't be written.
 
+The two settings are refused if they're the same address, or differ only by a final slash. **Two
+different addresses for one register can't be detected,** and would pass for both registers.
+
 ## The studio's rules
 
 [demo/rules.json](demo/rules.json) is a set to start from. In `sounds` and `spellings`, any spelling

@@ -69,6 +69,12 @@ fn connect() -> (Connection, Connection) {
     settings.url("NATIONAL_REGISTER_URL") else fail error.other("NATIONAL_REGISTER_URL isn't set")
   international = settings.url("INTERNATIONAL_REGISTER_URL")
     else fail error.other("INTERNATIONAL_REGISTER_URL isn't set")
+  if register.is_same_address(national, international) {
+    fail error.other(
+      "NATIONAL_REGISTER_URL and INTERNATIONAL_REGISTER_URL are the same address, so only one register would be searched"
+    )
+  }
+
   (register.at(national), register.at(international))
 }
 

@@ -366,7 +366,7 @@ const address_groups: List<List<Text>> = [
 
 test "two settings are refused just when they're one address, and otherwise both are asked" {
   with_registers(() => {
-    set_peer("national", :status(400))
+    set_peer("national", :status(400), optional: true)
     first = each(address_groups)
     second = each(address_groups)
     since = checkpoint()

@@ -11,6 +11,16 @@ pub fn at(url: Url) -> Connection {
   Connection { api: web.Client { site: web.site(url), timeout: 30s } }
 }
 
+// Whether two addresses are the same but for a final slash, which may come before a query.
+pub fn is_same_address(first: Url, second: Url) -> Bool {
+  (first_path, first_query) = Str(first).cut('?')
+  (second_path, second_query) = Str(second).cut('?')
+  is_same_but_for_slash(Str(first), Str(second))
+    or (first_query == second_query and is_same_but_for_slash(first_path, second_path))
+}
+
+fn is_same_but_for_slash(a: Str, b: Str) -> Bool { a == b or a == "{b}/" or b == "{a}/" }
+
 // `retry_after` is how long the register asked to be left alone, if it turned the search down and
 // did ask.
 pub data Reply { outcome: Outcome, retry_after: Duration? = none }
