@@ -376,6 +376,14 @@ test "two settings are refused just when they're one address, and otherwise both
   })
 }
 
+test "a second class isn't taken for a name" {
+  expect_refusal("--class 9 12 Kwik", `{}`, each("repeat --class", "#12"))
+}
+
+test "a number that's no class, or has a # before it, is a name" {
+  expect_refusal("--class 9 '#12' 46 0", `{}`, "NATIONAL_REGISTER_URL")
+}
+
 // Checks a report against the marks that the registers really hold, with none of the program's
 // own reasoning. Each of them is a variation of Kwik, and one is an exact match.
 fn check_report(run: CommandResult) {
