@@ -384,6 +384,30 @@ test "a number that's no class, or has a # before it, is a name" {
   expect_refusal("--class 9 '#12' 46 0", `{}`, "NATIONAL_REGISTER_URL")
 }
 
+test "digits are refused as a name just when --class would take them, wherever they come" {
+  with_registers(() => {
+    zeros = "0".repeat(each(0, 1, 30))
+    for number in List.filled_by(48, n => "{n}") + ["100", "268", "18446744073709551628"] {
+      digits = zeros + number
+      is_class = run_screen("--class {digits} Lumo").exit_code == 0
+      for names in ["{digits} Lumo", "Lumo {digits}"] {
+        since = checkpoint()
+        run = run_screen(names)
+        expect run.exit_code == if is_class { 2 } else { 0 }
+        expect since.outgoing_calls("GET").is_empty() == is_class
+      }
+
+      expect run_screen("'#{digits}'").stdout.starts_with("== #{digits}, in class 11 ==")
+    }
+  })
+}
+
+test "a name with anything but the digits 0 to 9 isn't taken for a class" {
+  with_registers(() => {
+    expect run_screen("'{each("+12", "12.", "1 2", " 12", "１２", "٩", "7Up")}'").exit_code == 0
+  })
+}
+
 // Checks a report against the marks that the registers really hold, with none of the program's
 // own reasoning. Each of them is a variation of Kwik, and one is an exact match.
 fn check_report(run: CommandResult) {
