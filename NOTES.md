@@ -32,6 +32,7 @@
 
 ## Other rules
 - A name is refused if it isn't UTF-8 or has a U+FFFD, since one of its letters has been lost.
+- Leading zeros don't keep a name from looking like a class, so 012 is refused as 12 is.
 - In comparing the two addresses, a slash just before a query counts as a final one. Nothing else is
   overlooked, not even a host's case or a default port.
 - Changes apply to the name's own letters and symbols, and don't overlap or build on each other. A

@@ -36,6 +36,9 @@ don't count as differences, and nor do styled letters and digits, so H₂O is H2
 | `--national-requests N`, `--international-requests N` | 20 | The most requests to send to that register, for all the names together |
 | `--top N` | 20 | How many marks to list for each name. The rest are counted, and a conflict is never cut |
 
+A name that's just a number from 1 to 45 is refused, since `--class 9 12` would otherwise screen "12"
+and leave class 12 out. To screen such a name, write `'#12'`.
+
 It exits with 0 if every variation was checked, and with 1 if some weren't, whatever marks it found.
 2 means a mistake in the options, rules or settings, and 3 that the report couldn't be written.
 
@@ -82,7 +85,7 @@ that finish: nothing proves that the command can't panic or run out of memory.
 | Each registration that resembles a name by 65 or more is listed under it or counted as not shown, once, and no other is. | Measuring resemblance. Its edit distance is tested against a slow model. |
 | An exact match that shares a class, and has none of the seven dead statuses, is marked CONFLICT, and nothing else is. Conflicts come first and are never cut. The rest go by score, and are cut just to fit `--top`. | The scores, the order of ties, and which version is listed when a registration that's no conflict changed between answers. |
 | Each name on the command line has a section, made from both registers' answers. It has a row for each listed mark, with its name, status, register and number, the count of those not shown, and each unchecked variation. | The proof has the table's cells, and not how they're laid out. The other columns, the WARNING, the reasons printed for gaps and the search log are only tested. |
-| That report is all that goes to standard output, and the exit code is 0 if it has no unchecked variation and 1 if it has. If it can't be written, the code is 3. A name, rules file or address that's refused gives 2. | Reading the options, the rules file and the registers' addresses, and which of them are refused. |
+| That report is all that goes to standard output, and the exit code is 0 if it has no unchecked variation and 1 if it has. If it can't be written, the code is 3. A name, rules file or address that's refused gives 2, and a name that's just a number from 1 to 45 is always refused. | Reading the options, the rules file and the registers' addresses, and what else is refused, such as one address for both. |
 | A register is sent no more requests than its own option allows, counting those that failed. None is retried by the HTTP client, follows a redirect or leaves its connection open. | That the client then puts each request on the wire just once. test/allowance.py counts them at registers that hang up and redirect. |
 | The Retry-After of a response that turns a search down is handed to the code that paces the requests. | How long a wait it comes to, and then waiting or leaving the register alone. |
 

@@ -49,6 +49,14 @@ fn prepare(options: Options) -> Job {
       and every candidate in result.candidates { candidate.classes == options.classes }
   }
 
+  claim if any name in options.names { name.parse_digits(10) is some(1..=45) } { fails }
+
+  // In `--class 9 12`, the 12 is read as a name.
+  if options.names.first_where(name => looks_like_class(name)) is some(name) {
+    advice = "repeat --class for another class, or write '#{name}' to screen that name"
+    fail BadInput { message: "the name \"{name}\" looks like a class: {advice}" }
+  }
+
   rules_text = io.read(options.rules.path()) catch e { fail BadInput { message: "{e}" } }
   studio_rules = rules.parse(rules_text) catch e {
     fail BadInput { message: "{options.rules.text()}: {e}" }
@@ -62,6 +70,10 @@ fn prepare(options: Options) -> Job {
 
   (national, international) = connect() catch e { fail BadInput { message: "{e}" } }
   Job { candidates, rules: studio_rules, national, international }
+}
+
+fn looks_like_class(name: Str) -> Bool {
+  name.parse_digits(10) is some(number) and Class.of(number) is not none
 }
 
 fn connect() -> (Connection, Connection) {
