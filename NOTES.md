@@ -1,22 +1,9 @@
 # Notes
 
 ## Open questions
-- **Which two registers, and what do they speak?** The spec names neither. The program calls them
-  national and international, and gives both one small protocol, with no sign-in. A real register
-  needs its own version of src/register.stet, or a gateway in front of it.
-- **Do the registers ignore case, accents, styles, spaces and punctuation when they search?** The
-  program supposes so. If one doesn't, a search for `sunr` misses SUN RISE, or `h2o` misses H₂O, and
-  the name is still called checked. The alternative is to spend requests on each written form.
-- **How does a register say that it capped an answer?** Here it's by a total that counts every match.
-  If its total counts only what it sent, every capped search passes for a full one. The alternative
-  is to be told each register's cap, and to distrust any answer of that size.
-- **Is a mark close if it has a variation inside a longer word, or the name's words in another
-  order?** Here neither earns anything. For Kwik Lite, KWIKLYTE ZONE is listed, but KWIKLYTEZONE and
-  LITE KWIK are left off even when they're found. Counting them would lengthen the shortlist.
-- **What is "the same kind of goods"?** Here it's a shared Nice class. The wording of the goods
-  isn't compared. So an exact live match with no classes is no conflict, and `--top` can cut it.
-- **Is a mark that both registers hold one registration or two?** Here it's two, since nothing says
-  that their numbers are related.
+- **Is a mark with a byte that isn't UTF-8 just a malformed mark?** Here its whole answer isn't JSON,
+  so it fails, and the good marks beside it aren't listed. The gaps are reported. The alternative is
+  to repair the bytes, and count that mark as unreadable.
 
 ## Rules that must always hold
 1. A variation counts as checked only when a search that covers it returned in full, and it has to
@@ -49,11 +36,19 @@
   other. A match among other words loses 10 points. A name of four letters or more that's inside
   the other scores from 65 to 90. A mark under 65 isn't close, and is left off.
 - A symbol can't stand for the whole of a name in resemblance, or And would be close to every mark.
+  A word that it does stand for still counts in the name's length, so with `["$", "dollar"]` Dollar Go
+  resembles any two-letter mark by 71 or more.
+- A variation scores 75 or more, unless it both drops a word and spells out a symbol. If those are
+  single letters and the name has little else, it can fall under 65, as T does for A+ when @ is "a"
+  and + is "t".
 - The score is the resemblance, times 80% for related goods or a mark with no classes, 50% for
   other goods, and 50% again for a dead mark. Ties go by register, national first, and then by
   number, as text.
 - A mark is dead if its status is dead, expired, abandoned, cancelled, canceled, withdrawn or
   refused. Any other status counts as live, including pending.
+- The same kind of goods means a shared Nice class, and their wording isn't compared. So an exact
+  live match with no classes is no conflict, and `--top` can cut it.
+- A mark that both registers hold is two registrations.
 - If a registration differs between two answers, the version that ranks higher is listed.
 - A request may take 30 seconds, and its answer 16 MiB. Redirects aren't followed.
 - An answer fails as a whole if it isn't JSON in UTF-8, or its total or its list can't be read. One

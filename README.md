@@ -28,6 +28,9 @@ The report begins like this, and ends with a log of every search:
 A CONFLICT is an exact live match in one of your classes. Case, accents, spaces and punctuation
 don't count as differences, and nor do styled letters and digits, so H₂O is H2O.
 
+Word order, and a variation inside a longer word, earn nothing for now. For Kwik Lite, KWIKLYTE ZONE
+is listed, but LITE KWIK and KWIKLYTEZONE are left off even when they're found.
+
 | Option | Default | Meaning |
 |-|-|-|
 | `--rules FILE` | required | The studio's rules |
@@ -96,5 +99,7 @@ and fail, and over real sockets against two of 200,000 marks each.
 Checked at run time: the options, the names, the rules file and each answer are refused if they're
 malformed.
 
-Nothing can check that a register's total is true. It has never been run against a real register,
-and [NOTES.md](NOTES.md) lists what it supposes of them.
+Nothing can check that a register's total is true, or that it ignores all that it has to. If it falls
+short in either, a name can be called checked when it wasn't. The command has never been run against
+a real register. One with another protocol needs a gateway, or its own version of src/register.stet.
+[NOTES.md](NOTES.md) has the finer rules.
