@@ -1,9 +1,7 @@
 # Notes
 
 ## Open questions
-- **Is a mark with a byte that isn't UTF-8 just a malformed mark?** Here its whole answer isn't JSON,
-  so it fails, and the good marks beside it aren't listed. The gaps are reported. The alternative is
-  to repair the bytes, and count that mark as unreadable.
+None.
 
 ## Rules that must always hold
 1. A variation counts as checked only when a search that covers it returned in full, and it has to
@@ -16,6 +14,13 @@
 6. A close mark in an answer that could be read is never lost, even if its search was capped, a
    mark beside it was malformed or the register failed afterward. It's listed, or counted among
    those that `--top` cut.
+7. A pattern counts as checked only when, at each register, one search that's bound to find every
+   mark that fits it returned in full. So every close mark that fits it, at either honest register,
+   is listed or counted. Every other pattern is in the report, and gives exit 1.
+8. With `--deep`, each register first gets just the searches that it would get without it. So it
+   never loses a checked variation or a close mark, and rule 5 covers all the searches together.
+9. The resemblance that a mark gets for its words, or for having a variation inside it, never lowers
+   its score, and never makes it exact or a conflict.
 
 ## Other rules
 - A name is refused if it isn't UTF-8 or has a U+FFFD, since one of its letters has been lost.
@@ -31,6 +36,13 @@
 - The names' own spellings are searched first, and a request is kept back for each. One whose search
   failed waits until the others have had their turn. After them, variations with fewer changes weigh
   more.
+- With `--deep`, patterns get the requests that are left once no search could check another
+  variation, until none could check another pattern. All names' patterns weigh the same. The count
+  of failures in a row, and any wait, carry over from the variations' searches.
+- A pattern's reason, like a variation's, comes from the searches that would have checked it. If
+  they were all passed over because a narrower one was capped, it's "not searched".
+- A common word is read as a name's words are, so "Co." is the word co, and "e-shop" is two words
+  and is refused. Characters are counted after case, accents and styles are gone, so ß is two.
 - Every mark that's found is compared with every name, whichever name it was searched for.
 - Resemblance is an edit distance, in which a change that the rules allow costs a quarter of any
   other. A match among other words loses 10 points. A name of four letters or more that's inside
@@ -38,8 +50,12 @@
 - A symbol can't stand for the whole of a name in resemblance, or And would be close to every mark.
   A word that it does stand for still counts in the name's length, so with `["$", "dollar"]` Dollar Go
   resembles any two-letter mark by 71 or more.
+- A mark resembles a name by at least 90 if they have the same words, apart from order, repeats and
+  common words, with at least one left. It's at least 70 if it has a key word of the name as a word,
+  and at least 65 if it's a variation, or has one of four characters or more inside it. Those are
+  the variations that `--changes` allows, and one may run across the mark's words.
 - A variation scores 75 or more, unless it both drops a word and spells out a symbol. If those are
-  single letters and the name has little else, it can fall under 65, as T does for A+ when @ is "a"
+  single letters and the name has little else, it can fall to 65, as T does for A+ when @ is "a"
   and + is "t".
 - The score is the resemblance, times 80% for related goods or a mark with no classes, 50% for
   other goods, and 50% again for a dead mark. Ties go by register, national first, and then by
@@ -51,10 +67,11 @@
 - A mark that both registers hold is two registrations.
 - If a registration differs between two answers, the version that ranks higher is listed.
 - A request may take 30 seconds, and its answer 16 MiB. Redirects aren't followed.
-- An answer fails as a whole if it isn't JSON in UTF-8, or its total or its list can't be read. One
-  with a malformed mark is no failure, and isn't tried again, though narrower searches may follow.
+- An answer fails as a whole if it isn't JSON in UTF-8, even by one byte in one mark, or if its total
+  or its list can't be read. One with a malformed mark is no failure, and isn't tried again, though
+  narrower searches may follow.
 - A search that a register rejects is taken to be too wide, so no wider one is tried. If it was
-  really too long, its variations stay unchecked, with requests to spare.
+  really too long, its variations and patterns stay unchecked, with requests to spare.
 - A search that fails is tried at most once more. After four failures in a row, or a Retry-After of
   over a minute, that register gets no more requests. A shorter Retry-After is waited out, and the
   next request waits at least a second for each failure in a row. A Retry-After counts on any
