@@ -17,5 +17,6 @@
     {"alike": ["&", "and"]},
     {"alike": ["ex", "x"], "at": "start"}
   ],
+  "common_words": ["the", "and"],
   "related_classes": [[9, 11], [9, 42], [18, 25], [29, 30, 43]]
 }

@@ -264,6 +264,16 @@ test "a rule's spelling can be one symbol, but not two" {
   expect_refusal("--class 11 'Salt & Pepper'", rules_json, message)
 }
 
+test "the rules may have common words, and an entry that isn't one word is refused by its field" {
+  (rules_json, message) = each(
+    (`{"common_words": ["The", "CAFÉ", "24"]}`, "NATIONAL_REGISTER_URL"),
+    (`{"common_words": ["the", "of the"]}`, "common_words"),
+    (`{"common_words": ["&"]}`, "common_words"),
+    (`{"common_words": [24]}`, "common_words"),
+  )
+  expect_refusal("--class 11 'Café Lumo'", rules_json, message)
+}
+
 test "a symbol doesn't hide a match that the rules know of" {
   with_registers(() => {
     write_file("rules.json", `{"spellings": [{"alike": ["&", "and"]}, {"alike": ["$", "s"]}]}`)

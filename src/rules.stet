@@ -1,4 +1,5 @@
-// The studio's rules: which spellings can stand for each other, and which goods are related.
+// The studio's rules: which spellings can stand for each other, which words are too common to tell
+// names apart, and which goods are related.
 import json { Json }
 import ./names
 
@@ -10,6 +11,7 @@ type Spelling = Text
 
 type Spellings = List<Spelling> where it.size >= 2, "needs at least two spellings"
 type Place = anywhere | start | end
+type CommonWord = Text where names.words(it).size == 1, "must be exactly one word"
 
 // Any of these spellings can stand for any other, at this place in a name.
 data Rule { alike: Spellings, at: Place = :anywhere }
@@ -17,6 +19,7 @@ data Rule { alike: Spellings, at: Place = :anywhere }
 pub type Rules {
   sounds: List<Rule> = [],
   spellings: List<Rule> = [],
+  common_words: List<CommonWord> = [],
   related_classes: List<List<Class>> = [],
 }
 
@@ -99,6 +102,8 @@ fn Place.allows(self, start: Int, end: Int, size: Int) -> Bool {
     :end => end == size
   }
 }
+
+pub fn Rules.common_keys(self) -> Set<Text> { Set.of(@common_words.map(word => names.key(word))) }
 
 // Two classes are related if one group has both. Groups aren't chained together.
 pub fn Rules.are_related(self, first: Int, second: Int) -> Bool {

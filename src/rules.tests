@@ -33,6 +33,16 @@ test "a spelling with no letter or digit has to be one symbol or punctuation mar
   ) fails json.Error { .. }
 }
 
+test "common words ignore case, accents and styles" {
+  expect parse(`{"common_words": ["The", "CAFÉ", "24", "𝐂𝐨.", "the"]}`).common_keys()
+    == Set.of(["the", "cafe", "24", "co"])
+}
+
+test "a common word has to be exactly one word" {
+  entry = each("", " ", "&", "\u{301}", "of the", "e-shop", "l'eau", "of\u{a0}the")
+  expect parse(`{"common_words": ["the", "_"]}`.replace("_", entry)) fails json.Error { .. }
+}
+
 test "related classes aren't chained" {
   rules = parse(`{"related_classes": [[9, 42], [42, 35]]}`)
   expect rules.are_related(9, 42) and rules.are_related(42, 9) and rules.are_related(35, 42)
