@@ -286,12 +286,15 @@ test "a symbol doesn't hide a match that the rules know of" {
     Peers.international = []
     Peers.cap = 4
     run = run_screen("'Salt & Pepper' 'Oak and Ember' 'Ca$h' Panda")
-    for (name, row) in [
+
+    // These rules have no common words, so "and" is a key word.
+    by_key_word = "70 70% same live SALT AND PEPPER national N1 11 Acme"
+    for (name, rows) in [
       ("Salt & Pepper", "98 98% same live SALT AND PEPPER national N1 11 Acme"),
-      ("Oak and Ember", "97 97% same live OAK & EMBER national N2 11 Acme"),
+      ("Oak and Ember", "97 97% same live OAK & EMBER national N2 11 Acme\n{by_key_word}"),
       ("Ca$h", "93 93% same live CASH national N3 11 Acme"),
     ] {
-      expect rows_of(section_of(name, run)) == [row]
+      expect rows_of(section_of(name, run)).join("\n") == rows
       expect section_of(name, run).ends_with("both registers: 2 of 2.\n")
     }
 

@@ -8,6 +8,7 @@ pub type Percent = Int where 0 <= it <= 100
 // A registered name, prepared once for comparing with every candidate.
 pub type Wording {
   pub readonly key: Text,
+  words: List<Text>,
   letters: List<Char>,
   word_edges: List<Int>,  // each position in `letters` where a word starts or ends
 }
@@ -15,13 +16,14 @@ pub type Wording {
 pub fn Wording.of(name: Str) -> Wording {
   claim result.key == names.key(name)
 
+  words = names.words(name)
   var letters = List<Char>(), word_edges: List<Int> = [0]
-  for word in names.words(name) {
+  for word in words {
     letters.append(word.char_list())
     word_edges.push(letters.size)
   }
 
-  Wording { key: names.key(name), letters, word_edges }
+  Wording { key: names.key(name), words, letters, word_edges }
 }
 
 // A change that the studio's rules allow costs a quarter of any other. So a variation scores 75 or
@@ -44,7 +46,18 @@ pub fn score(candidate: Candidate, mark: Wording) -> Percent {
     max(size, mark.letters.size),
   )
   in_words = likeness(distance(candidate, mark.letters, mark.word_edges, mark.word_edges), size)
-  max(max(whole, in_words - other_words_penalty), containment(candidate, mark))
+  by_distance = max(whole, in_words - other_words_penalty)
+  max(by_distance, max(containment(candidate, mark), shared_words(candidate, mark)))
+}
+
+// What a mark scores for the words that it shares with the name, wherever they come.
+fn shared_words(candidate: Candidate, mark: Wording) -> Int {
+  own = candidate.uncommon_words
+  has_same_words = not own.is_empty()
+    and own.all(word => mark.words.has(word))
+    and mark.words.all(word => own.has(word) or candidate.common_words.has(word))
+  if has_same_words { return 90 }
+  if candidate.key_words.any(word => mark.words.has(word)) { 70 } else { 0 }
 }
 
 fn likeness(cost: Int, letters: Int) -> Int { 100 - (100 * cost).ceil_div(edit_cost * letters) }

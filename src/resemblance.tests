@@ -23,6 +23,46 @@ test "a name is noticed inside another, unless it's very short" {
   expect compare("Ion", "National") == 37
 }
 
+test "a mark with the same words scores 90, whatever their order, repeats and common words" {
+  expect compare("Kwik Lite", each("LITE KWIK", "The Lité and the Kwik", "Lite Lite Kwik")) == 90
+  expect compare("Oak and Ember", "EMBER & OAK") == 90
+  expect compare("The Go Go", "GO") == 90
+}
+
+test "common words alone make no resemblance" {
+  expect compare("The And", "And The") < 65
+  expect compare("Oak and Ember", "SALT AND PEPPER") < 65
+}
+
+test "a mark with a key word of the name as one of its words scores 70" {
+  expect compare("Blue Finch", each("FINCH LIGHTING", "Finch Blue Lighting")) == 70
+  expect compare("Oak and Ember", each("Oak", "Mighty Oak")) == 70
+  expect compare("Oak and Ember", "EMBERTON MILLS") < 65
+}
+
+test "a key word has three characters or more, and the rules don't vary it" {
+  expect compare("Go Finch", "Go Lighting") < 65
+  expect compare("無印 Finch", "無印 Lighting") < 65
+  expect compare("Blue Finch", "FYNCH LIGHTING") < 65
+}
+
+type Term = the | go | oak | ember
+type Terms = List<Term> where 1 <= it.size <= 4
+
+test "shared words score as in a slow model, and never make a match exact" (
+  own: Terms,
+  other: Terms,
+) {
+  name = candidate(own.map(term => term.name).join(" "))
+  mark = Wording.of(other.map(term => term.name).join("-").upper_ascii())
+  is_same = own.any(term => term != :the)
+    and [Term.go, :oak, :ember].all(term => own.has(term) == other.has(term))
+  has_key_word = [Term.oak, :ember].any(term => own.has(term) and other.has(term))
+  least = if is_same { 90 } else if has_key_word { 70 } else { 0 }
+  expect shared_words(name, mark) == least and score(name, mark) >= least
+  expect (score(name, mark) == 100) == (own == other)
+}
+
 test "a different name, or one with no letters, scores little" {
   expect compare("Kwiklite", each("Banana", "***", "", "無印良品")) == 0
 }

@@ -6,6 +6,7 @@ import ./variations { Candidate }
 pub const rules_text = """
   \{"sounds": [\{"alike": ["c", "k", "ck"]\}, \{"alike": ["kw", "qu"]\}, \{"alike": ["ite", "ight"]\}],
    "spellings": [\{"alike": ["i", "y"]\}],
+   "common_words": ["The", "and"],
    "related_classes": [[9, 11]]\}
   """
 

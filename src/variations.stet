@@ -3,6 +3,8 @@ import system
 import ./names
 import ./rules { Class, Rules, Swap, Symbol }
 
+const shortest_key_word = 3
+
 pub type Candidate {
   pub readonly name: Text,  // as the studio wrote it
   pub readonly key: Text,
@@ -10,6 +12,9 @@ pub type Candidate {
   pub readonly letters: List<Char>,  // the key's
   pub readonly swaps: List<Swap>,
   pub readonly symbols: List<Symbol>,
+  pub readonly common_words: Set<Text>,     // all of the studio's
+  pub readonly uncommon_words: List<Text>,  // the name's others, in order
+  pub readonly key_words: List<Text>,       // those of them that are long enough
 } where key != ""
   claim @key == names.key(@name)
   claim not is_damaged(@name)
@@ -30,6 +35,8 @@ pub fn Candidate.of(name: Str, classes: [Class], rules: Rules) -> Candidate {
   if is_damaged(name) { fail BadName.damaged }
   key = names.key(name)
   if key == "" { fail BadName.blank }
+  common_words = rules.common_keys()
+  uncommon_words = names.words(name).filter(word => not common_words.has(word))
   Candidate {
     name,
     key,
@@ -37,6 +44,9 @@ pub fn Candidate.of(name: Str, classes: [Class], rules: Rules) -> Candidate {
     letters: key.char_list(),
     swaps: rules.swaps(name),
     symbols: rules.symbols(name),
+    common_words,
+    uncommon_words,
+    key_words: uncommon_words.filter(word => word.char_count() >= shortest_key_word),
   }
 }
 
