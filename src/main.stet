@@ -12,6 +12,7 @@ import web
 import ./coverage
 import ./register { Connection }
 import ./report { Finding }
+import ./resemblance { Lookup }
 import ./rules { Class, Rules }
 import ./searches { Survey }
 import ./shortlist
@@ -132,7 +133,13 @@ fn screen(job: Job, options: Options) -> (Text, Bool) {
   for at, candidate in job.candidates {
     findings.push(Finding {
       candidate,
-      shortlist: shortlist.rank(candidate, seen, job.rules, options.top),
+      shortlist: shortlist.rank(
+        candidate,
+        Lookup.of(variations_by_name[at]),
+        seen,
+        job.rules,
+        options.top,
+      ),
       variation_count: variations_by_name[at].size,
       gaps: coverage.gaps(variations_by_name[at], surveys),
     })
@@ -149,9 +156,10 @@ spec fn is_finding_for(
   options: Options,
 ) -> Bool {
   wanted = candidate.variations(options.changes)
+  seen = shortlist.sightings(surveys)
   finding.candidate == candidate
     and finding.shortlist
-      == shortlist.rank(candidate, shortlist.sightings(surveys), studio_rules, options.top)
+      == shortlist.rank(candidate, Lookup.of(wanted), seen, studio_rules, options.top)
     and finding.variation_count == wanted.size
     and finding.gaps == coverage.gaps(wanted, surveys)
 }

@@ -154,6 +154,16 @@ test "--changes says how far the variations go, 2 by default" {
   })
 }
 
+test "a variation inside a mark counts only if --changes allows it" {
+  with_registers(() => {
+    Peers.national = [mark("N1", "KWIKLYTEZONE")]
+    Peers.national_answer = "\{\"total\": 1, \"marks\": {json.encode(Peers.national)}\}"
+    row = "65 65% same live KWIKLYTEZONE national N1 11 Acme"
+    expect rows_of(section_of("Kwiklite", run_screen("--changes 1 Lumo Kwiklite"))) == [row]
+    expect rows_of(section_of("Kwiklite", run_screen("--changes 0 Lumo Kwiklite"))) == []
+  })
+}
+
 test "each register has its own allowance, 20 by default" {
   with_registers(() => {
     set_peer("national", :status(400))

@@ -1,5 +1,5 @@
 import ./resemblance { Wording }
-import ./samples { candidate, mark, prefix, studio_rules, substring }
+import ./samples { candidate, lookup, mark, prefix, studio_rules, substring }
 import ./searches { Attempt, Mark, Page }
 
 fn finding(marks: [Mark], take gaps: List<Gap> = [], top: Size = 2) -> Finding {
@@ -10,7 +10,7 @@ fn finding(marks: [Mark], take gaps: List<Gap> = [], top: Size = 2) -> Finding {
 
   Finding {
     candidate: name,
-    shortlist: shortlist.rank(name, seen, studio_rules(), top),
+    shortlist: shortlist.rank(name, lookup(name), seen, studio_rules(), top),
     variation_count: 500,
     gaps,
   }

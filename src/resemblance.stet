@@ -1,7 +1,7 @@
 // How much a registered name resembles a candidate, from 0 to 100.
 import ./names
 import ./rules { Symbol }
-import ./variations { Candidate }
+import ./variations { Candidate, Variation }
 
 pub type Percent = Int where 0 <= it <= 100
 
@@ -26,6 +26,37 @@ pub fn Wording.of(name: Str) -> Wording {
   Wording { key: names.key(name), words, letters, word_edges }
 }
 
+// A name's variations, prepared once for looking for them in every mark.
+pub type Lookup {
+  short: Set<Text>,            // These count only as the whole of a mark.
+  long: Map<u32, List<Text>>,  // The others go by their first four bytes.
+}
+
+pub fn Lookup.of(variations: [Variation]) -> Lookup {
+  var short = Set<Text>(), long = Map<u32, List<Text>>()
+  for variation in variations {
+    if variation.key.char_count() >= shortest_contained {
+      start = variation.key.bytes.be32(0) else panic("four letters take four bytes or more")
+      long.get_or_insert(start, []).push(variation.key)
+    } else {
+      short.add(variation.key)
+    }
+  }
+
+  Lookup { short, long }
+}
+
+// Whether this key is a variation, or has a long one inside it.
+fn Lookup.is_in(self, key: Str) -> Bool {
+  for at in 0..key.size {
+    rest = key.bytes[at..]
+    start = rest.be32(0) else break
+    if @long.get(start) is some(keys) and keys.any(each => rest.starts_with(each)) { return true }
+  }
+
+  @short.has(key)
+}
+
 // A change that the studio's rules allow costs a quarter of any other. So a variation scores 75 or
 // more, unless it both drops a word and spells out a symbol.
 const swap_cost = 1
@@ -37,8 +68,11 @@ const other_words_penalty = 10
 // A shorter name turns up inside other words by chance.
 const shortest_contained = 4
 
+// The least that a mark scores if it has one of the name's variations in it.
+const with_variation = 65
+
 // Only a name with the same key scores 100.
-pub fn score(candidate: Candidate, mark: Wording) -> Percent {
+pub fn score(candidate: Candidate, lookup: Lookup, mark: Wording) -> Percent {
   if candidate.key == mark.key { return 100 }
   size = candidate.letters.size
   whole = likeness(
@@ -47,7 +81,8 @@ pub fn score(candidate: Candidate, mark: Wording) -> Percent {
   )
   in_words = likeness(distance(candidate, mark.letters, mark.word_edges, mark.word_edges), size)
   by_distance = max(whole, in_words - other_words_penalty)
-  max(by_distance, max(containment(candidate, mark), shared_words(candidate, mark)))
+  best = max(by_distance, max(containment(candidate, mark), shared_words(candidate, mark)))
+  if best < with_variation and lookup.is_in(mark.key) { with_variation } else { best }
 }
 
 // What a mark scores for the words that it shares with the name, wherever they come.

@@ -1,6 +1,11 @@
-import ./samples { Phrase, Word, candidate, changes_at, letters_of, spell, symbol_candidate, write }
+import ./samples {
+  Phrase, Word, candidate, changes_at, letters_of, lookup, spell, symbol_candidate, write,
+}
 
-fn compare(name: Str, mark: Str) -> Percent { score(candidate(name), Wording.of(mark)) }
+fn compare(name: Str, mark: Str, max_changes: Size = 2) -> Percent {
+  own = candidate(name)
+  score(own, Lookup.of(own.variations(max_changes)), Wording.of(mark))
+}
 
 expect compare("Kwiklite", "KWIK-LITE") == 100
 
@@ -59,8 +64,45 @@ test "shared words score as in a slow model, and never make a match exact" (
     and [Term.go, :oak, :ember].all(term => own.has(term) == other.has(term))
   has_key_word = [Term.oak, :ember].any(term => own.has(term) and other.has(term))
   least = if is_same { 90 } else if has_key_word { 70 } else { 0 }
-  expect shared_words(name, mark) == least and score(name, mark) >= least
-  expect (score(name, mark) == 100) == (own == other)
+  expect shared_words(name, mark) == least and score(name, lookup(name), mark) >= least
+  expect (score(name, lookup(name), mark) == 100) == (own == other)
+}
+
+test "a mark with a variation of four characters or more inside it scores 65" {
+  expect compare("Kwik Lite", each("ECOKWIKLYTEZONE", "Ecoquik Lightzone")) == 65
+  expect compare("Ion", "Canyons") < 65
+  expect compare("Kit", "Rockitems") == 65
+  expect compare("無印i", "The無印yShop") < 65
+}
+
+test "only the variations that the limit on changes allows count inside a mark" {
+  expect compare("Kwik Lite", "ECOKWYKLYTEZONE", 2) == 65
+  expect compare("Kwik Lite", "ECOKWYKLYTEZONE", 1) < 65
+}
+
+test "a variation that drops a word and spells out a symbol still scores 65" {
+  text = `{"spellings": [{"alike": ["@", "a"]}, {"alike": ["+", "t"]}]}`
+  name = Candidate.of("A+", [11], rules.parse(text))
+  expect score(name, lookup(name), Wording.of("T")) == 65
+}
+
+test "a variation is found in a mark just when a slow model finds it" (
+  words: List<Word>,
+  before: Word,
+  after: Word,
+) {
+  // An accent makes a letter two bytes long.
+  keys = words.map(word => spell(word).replace("e", "é"))
+  found = Lookup.of(keys.map(key => Variation { key, changes: 1 }))
+  for middle in keys + [""] {
+    for left in ["", spell(before)] {
+      for right in ["", spell(after)] {
+        mark = "{left}{middle}{right}"
+        expect found.is_in(mark)
+          == keys.any(key => key == mark or (key.char_count() >= 4 and mark.contains(key)))
+      }
+    }
+  }
 }
 
 test "a different name, or one with no letters, scores little" {
@@ -69,7 +111,7 @@ test "a different name, or one with no letters, scores little" {
 
 test "a name that a symbol can stand for doesn't resemble every mark" {
   name = symbol_candidate("Ti") else panic("it has letters")
-  expect score(name, Wording.of(each("Banana", "Red Fox", "***"))) == 0
+  expect score(name, lookup(name), Wording.of(each("Banana", "Red Fox", "***"))) == 0
 }
 
 test "every variation scores at least 75, and only the name itself 100" (word: Word) {

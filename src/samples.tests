@@ -1,4 +1,5 @@
 // Values that the tests of several modules use.
+import ./resemblance { Lookup }
 import ./rules { Class, Rules }
 import ./searches { Mark, Search }
 import ./variations { Candidate }
@@ -17,6 +18,8 @@ pub fn studio_rules() -> Rules {
 pub fn candidate(name: Str, classes: [Class] = [11]) -> Candidate {
   Candidate.of(name, classes, studio_rules()) catch _ { panic("a sample has letters") }
 }
+
+pub fn lookup(name: Candidate) -> Lookup { Lookup.of(name.variations(2)) }
 
 // Generated names use only a few letters, so that the rules apply and names often meet.
 pub type Letter = c | k | i | y | w | t | e

@@ -1,6 +1,6 @@
 // Ranks the marks that were found against one candidate, by resemblance and related goods.
 import ./names
-import ./resemblance { Percent, Wording }
+import ./resemblance { Lookup, Percent, Wording }
 import ./rules { Rules }
 import ./searches { Mark, Register, Survey }
 import ./variations { Candidate }
@@ -121,8 +121,8 @@ spec fn conflicts(candidate: Candidate, seen: Sighting) -> Bool {
 }
 
 // The 65 is NOTES.md's, and is written out so that it doesn't move with `least_resemblance`.
-spec fn is_close(candidate: Candidate, seen: Sighting) -> Bool {
-  resemblance.score(candidate, seen.wording) >= 65
+spec fn is_close(candidate: Candidate, lookup: Lookup, seen: Sighting) -> Bool {
+  resemblance.score(candidate, lookup, seen.wording) >= 65
 }
 
 spec fn is_same_registration(a: Sighting, b: Sighting) -> Bool {
@@ -130,15 +130,15 @@ spec fn is_same_registration(a: Sighting, b: Sighting) -> Bool {
 }
 
 // Returns none if the mark isn't close.
-fn assess(candidate: Candidate, sighting: Sighting, rules: Rules) -> Entry? {
-  claim (result is not none) == is_close(candidate, sighting)
+fn assess(candidate: Candidate, lookup: Lookup, sighting: Sighting, rules: Rules) -> Entry? {
+  claim (result is not none) == is_close(candidate, lookup, sighting)
   claim if result is some(entry) {
     entry.sighting == sighting and entry.is_conflict == conflicts(candidate, sighting)
   } else {
     not conflicts(candidate, sighting)
   }
 
-  likeness = resemblance.score(candidate, sighting.wording)
+  likeness = resemblance.score(candidate, lookup, sighting.wording)
   if likeness < least_resemblance { return none }
   goods = compare_goods(candidate, sighting.mark, rules)
   is_alive = is_live(sighting.mark)
@@ -151,7 +151,13 @@ fn assess(candidate: Candidate, sighting: Sighting, rules: Rules) -> Entry? {
 pub data Shortlist { entries: List<Entry>, left_out: Size }
 
 // Returns the `top` closest registrations, or all of the conflicts if there are more of those.
-pub fn rank(candidate: Candidate, seen: [Sighting], rules: Rules, top: Size) -> Shortlist {
+pub fn rank(
+  candidate: Candidate,
+  lookup: Lookup,
+  seen: [Sighting],
+  rules: Rules,
+  top: Size,
+) -> Shortlist {
   claim has_no_repeats(result.entries)
   claim conflicts_come_first(result.entries)
   claim are_flagged_truly(candidate, result.entries)
@@ -161,30 +167,35 @@ pub fn rank(candidate: Candidate, seen: [Sighting], rules: Rules, top: Size) -> 
 
   // Each close registration is listed or counted, once. No other is, and the best are listed.
   claim any ranking: List<Entry> {
-    is_ranking(ranking, candidate, seen) and is_start_of(result, ranking)
+    is_ranking(ranking, candidate, lookup, seen) and is_start_of(result, ranking)
   }
 
   // `top` cuts only what doesn't fit, and only conflicts are listed beyond it.
   claim result.left_out == 0 or result.entries.size >= top
   claim result.entries.size <= top or every entry in result.entries { entry.is_conflict }
 
-  close = assess_all(candidate, seen, rules)
+  close = assess_all(candidate, lookup, seen, rules)
   ranked = first_of_each_registration(in_rank_order(close))
 
   // This is the ranking that the claim says exists.
-  prove is_ranking(ranked, candidate, seen)
+  prove is_ranking(ranked, candidate, lookup, seen)
   cut(ranked, top)
 }
 
 // Whether these are the close registrations that were seen, each once, with the best first.
-spec fn is_ranking(entries: [Entry], candidate: Candidate, seen: [Sighting]) -> Bool {
+spec fn is_ranking(
+  entries: [Entry],
+  candidate: Candidate,
+  lookup: Lookup,
+  seen: [Sighting],
+) -> Bool {
   has_no_repeats(entries)
     and is_best_first(entries)
     and (every entry in entries {
-      seen.has(entry.sighting) and is_close(candidate, entry.sighting)
+      seen.has(entry.sighting) and is_close(candidate, lookup, entry.sighting)
     })
     and every sighting in seen {
-      if is_close(candidate, sighting) { lists(entries, sighting) }
+      if is_close(candidate, lookup, sighting) { lists(entries, sighting) }
     }
 }
 
@@ -231,23 +242,23 @@ spec fn lists_conflict(entries: [Entry], sighting: Sighting) -> Bool {
   }
 }
 
-fn assess_all(candidate: Candidate, seen: [Sighting], rules: Rules) -> List<Entry> {
+fn assess_all(candidate: Candidate, lookup: Lookup, seen: [Sighting], rules: Rules) -> List<Entry> {
   claim are_flagged_truly(candidate, result)
   claim every sighting in seen {
     if conflicts(candidate, sighting) { lists_conflict(result, sighting) }
   }
 
   claim every entry in result {
-    seen.has(entry.sighting) and is_close(candidate, entry.sighting)
+    seen.has(entry.sighting) and is_close(candidate, lookup, entry.sighting)
   }
 
   claim every sighting in seen {
-    if is_close(candidate, sighting) { lists(result, sighting) }
+    if is_close(candidate, lookup, sighting) { lists(result, sighting) }
   }
 
   var close = List<Entry>()
   for sighting in seen {
-    if assess(candidate, sighting, rules) is some(entry) { close.push(entry) }
+    if assess(candidate, lookup, sighting, rules) is some(entry) { close.push(entry) }
   }
 
   close
@@ -317,6 +328,7 @@ fn cut(take entries: List<Entry>, top: Size) -> Shortlist {
 // goods, and the lawyer doesn't see it at the top. `survey` is either register's.
 pub proof fn no_exact_match_is_buried(
   candidate: Candidate,
+  lookup: Lookup,
   surveys: [Survey],
   rules: Rules,
   top: Size,
@@ -329,7 +341,7 @@ pub proof fn no_exact_match_is_buried(
 
   claim if Wording.of(mark.name) returns _
       and sightings(surveys) returns seen
-      and rank(candidate, seen, rules, top) returns list {
+      and rank(candidate, lookup, seen, rules, top) returns list {
     any at, entry in list.entries {
       entry.sighting.register == survey.register
         and entry.sighting.mark.number == mark.number
@@ -339,7 +351,7 @@ pub proof fn no_exact_match_is_buried(
 
   if Wording.of(mark.name) returns _
       and sightings(surveys) returns seen
-      and rank(candidate, seen, rules, top) returns list {
+      and rank(candidate, lookup, seen, rules, top) returns list {
     prove every attempt in survey.attempts { has_each(seen, survey.register, attempt.marks()) }
 
     prove any entry in list.entries {

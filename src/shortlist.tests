@@ -1,4 +1,4 @@
-import ./samples { Word, candidate, spell, mark, prefix, studio_rules }
+import ./samples { Word, candidate, lookup, spell, mark, prefix, studio_rules }
 import ./searches { Attempt, Page }
 
 fn seen_at(register: Register, marks: [Mark]) -> List<Sighting> {
@@ -6,7 +6,8 @@ fn seen_at(register: Register, marks: [Mark]) -> List<Sighting> {
 }
 
 fn ranked(seen: [Sighting], top: Size = 20) -> Shortlist {
-  rank(candidate("Kwiklite"), seen, studio_rules(), top)
+  name = candidate("Kwiklite")
+  rank(name, lookup(name), seen, studio_rules(), top)
 }
 
 fn scores(marks: [Mark], top: Size = 20) -> Text {
@@ -29,7 +30,7 @@ test "marks are ranked by resemblance, goods and status, and distant ones are le
 test "any one of a name's classes can make the goods the same or related" {
   marks = [mark("1", "Kwik", [3, 11]), mark("2", "Kwik", [3, 9]), mark("3", "Kwik", [3])]
   name = candidate("Kwik", each([11, 25], [25, 11]))
-  list = rank(name, seen_at(:national, marks), studio_rules(), 20)
+  list = rank(name, lookup(name), seen_at(:national, marks), studio_rules(), 20)
   expect list.entries.map(entry => entry.goods) == [:same, :related, :other]
 }
 
@@ -80,9 +81,10 @@ test "the marks of a capped search are kept" {
 
 test "a mark that resembles the name by 65 is listed or counted, and one by 64 is neither" {
   close = mark("close", "Kwiklite".repeat(26))
-  distant = mark("distant", "Kwiklytezone")
-  expect resemblance.score(candidate("Kwiklite"), Wording.of(close.name)) == 65
-  expect resemblance.score(candidate("Kwiklite"), Wording.of(distant.name)) == 64
+  distant = mark("distant", "Kwikalytezon")
+  name = candidate("Kwiklite")
+  expect resemblance.score(name, lookup(name), Wording.of(close.name)) == 65
+  expect resemblance.score(name, lookup(name), Wording.of(distant.name)) == 64
   expect scores([distant, close]) == "close:65"
   expect ranked(seen_at(:national, [distant, close]), 0).left_out == 1
 }
@@ -94,7 +96,7 @@ test "it's the resemblance that makes a mark close, however low its score" {
 test "a variation of the name is always close" (word: Word) {
   name = candidate(spell(word))
   marks = name.variations(6).map(variation => mark(variation.key, variation.key, [25], "dead"))
-  list = rank(name, seen_at(:national, marks), studio_rules(), 2)
+  list = rank(name, lookup(name), seen_at(:national, marks), studio_rules(), 2)
   expect list.entries.size + list.left_out == marks.size
 }
 
