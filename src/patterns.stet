@@ -1,0 +1,41 @@
+// The shapes of mark that --deep looks for, beyond a name's variations.
+import ./searches { Search }
+import ./variations { Candidate, Variation }
+
+// A * stands for any letters and digits, or none.
+pub type Pattern =
+  | anywhere(Text)      // *lumo*
+  | around(Text, Text)  // lu*o
+
+pub fn Pattern.text(self) -> Text {
+  match self {
+    :anywhere(run) => "*{run}*"
+    :around(start, end) => "{start}*{end}"
+  }
+}
+
+// Returns whether this search is bound to find every mark that fits the pattern.
+pub fn Pattern.is_covered_by(self, search: Search) -> Bool {
+  match self {
+    :anywhere(run) => search.kind is :substring and search.covers(run)
+    :around(start, end) =>
+      search.covers(start) or (search.kind is :substring and search.covers(end))
+  }
+}
+
+// In a shorter name, too little would be left beside the letter that's replaced.
+const shortest_with_wildcard = 3
+
+// Returns a name's patterns, each once, in the order of the report.
+pub fn of(candidate: Candidate, variations: [Variation]) -> List<Pattern> {
+  runs = Set.of(variations.map(variation => variation.key) + candidate.key_words)
+  var found: List<Pattern> = runs.map(run => Pattern.anywhere(run))
+  letters = candidate.letters
+  if letters.size >= shortest_with_wildcard {
+    for at in 0..letters.size {
+      found.push(:around(Text.from_chars(letters[..at]), Text.from_chars(letters[at + 1..])))
+    }
+  }
+
+  found
+}
