@@ -1,62 +1,70 @@
-// Decides which variations were checked. It goes only by what the registers answered, so a mistake
-// in planning the searches can waste requests, but can't make a name look clear.
+// Decides which variations and patterns were checked. It goes only by what the registers answered,
+// so a mistake in planning the searches can waste requests, but can't make a name look clear.
+import ./patterns { Pattern }
 import ./searches { Attempt, Register, Survey }
-import ./variations { Variation }
 
 pub type Status = checked | capped | failed | not_searched
 
-spec fn is_checked(key: Str, attempts: [Attempt]) -> Bool {
+spec fn is_checked(pattern: Pattern, attempts: [Attempt]) -> Bool {
   any attempt in attempts {
-    attempt.outcome is :full(_) and match attempt.search.kind {
-      :prefix => key.starts_with(attempt.search.text)
-      :substring => key.contains(attempt.search.text)
+    text = attempt.search.text
+    attempt.outcome is :full(_) and match (attempt.search.kind, pattern) {
+      (:prefix, :exactly(start) | :around(start, _)) => start.starts_with(text)
+      (:prefix, :anywhere(_)) => false
+      (:substring, :exactly(run) | :anywhere(run)) => run.contains(text)
+      (:substring, :around(start, end)) => start.contains(text) or end.contains(text)
     }
   }
 }
 
-// Returns how far one register's attempts got with a variation.
-pub fn status(key: Str, attempts: [Attempt]) -> Status {
-  claim (result is :checked) == is_checked(key, attempts)
+// Returns how far one register's attempts got with a pattern.
+pub fn status(pattern: Pattern, attempts: [Attempt]) -> Status {
+  claim (result is :checked) == is_checked(pattern, attempts)
 
-  if attempts.any(a => a.outcome is :full(_) and a.search.covers(key)) { return :checked }
-  if attempts.any(a => a.outcome is :capped(_) and a.search.covers(key)) { return :capped }
-  if attempts.any(a => a.search.covers(key)) { :failed } else { :not_searched }
+  if attempts.any(a => a.outcome is :full(_) and pattern.is_covered_by(a.search)) {
+    return :checked
+  }
+
+  if attempts.any(a => a.outcome is :capped(_) and pattern.is_covered_by(a.search)) {
+    return :capped
+  }
+
+  if attempts.any(a => pattern.is_covered_by(a.search)) { :failed } else { :not_searched }
 }
 
-// A variation that wasn't checked, and its status at each register that left it so.
-pub data Gap { key: Text, reasons: List<(Register, Status)> }
+// A pattern that wasn't checked, and its status at each register that left it so.
+pub data Gap { pattern: Pattern, reasons: List<(Register, Status)> }
 
-// Returns the variations that some register didn't check, in their own order.
-pub fn gaps(variations: [Variation], surveys: [Survey]) -> List<Gap> {
-  claim result.map(gap => gap.key) == variations
-    .map(v => v.key)
-    .filter(key => any s in surveys { not is_checked(key, s.attempts) })
+// Returns the patterns that some register didn't check, in their own order.
+pub fn gaps(wanted: [Pattern], surveys: [Survey]) -> List<Gap> {
+  claim result.map(gap => gap.pattern)
+    == wanted.filter(pattern => any s in surveys { not is_checked(pattern, s.attempts) })
 
   // A gap names just the registers that didn't check it.
   claim every gap in result {
-    gap.reasons.map(reason => reason.0) == unchecked_at(gap.key, surveys)
+    gap.reasons.map(reason => reason.0) == unchecked_at(gap.pattern, surveys)
   }
 
   var found = List<Gap>()
-  for variation in variations {
-    reasons = reasons_unchecked(variation.key, surveys)
-    if not reasons.is_empty() { found.push(Gap { key: variation.key, reasons }) }
+  for pattern in wanted {
+    reasons = reasons_unchecked(pattern, surveys)
+    if not reasons.is_empty() { found.push(Gap { pattern, reasons }) }
   }
 
   found
 }
 
-spec fn unchecked_at(key: Str, surveys: [Survey]) -> [Register] {
-  surveys.filter(survey => not is_checked(key, survey.attempts)).map(survey => survey.register)
+spec fn unchecked_at(pattern: Pattern, surveys: [Survey]) -> [Register] {
+  surveys.filter(survey => not is_checked(pattern, survey.attempts)).map(survey => survey.register)
 }
 
-fn reasons_unchecked(key: Str, surveys: [Survey]) -> List<(Register, Status)> {
-  claim result.map(reason => reason.0) == unchecked_at(key, surveys)
-  claim result.is_empty() == every survey in surveys { is_checked(key, survey.attempts) }
+fn reasons_unchecked(pattern: Pattern, surveys: [Survey]) -> List<(Register, Status)> {
+  claim result.map(reason => reason.0) == unchecked_at(pattern, surveys)
+  claim result.is_empty() == every survey in surveys { is_checked(pattern, survey.attempts) }
 
   var reasons = List<(Register, Status)>()
   for survey in surveys {
-    reached = status(key, survey.attempts)
+    reached = status(pattern, survey.attempts)
     if reached is not :checked { reasons.push((survey.register, reached)) }
   }
 
@@ -72,7 +80,7 @@ pub proof fn no_checked_mark_is_missed(held: searches.Mark, key: Str, attempts: 
     if attempt.outcome is :full(marks) and attempt.search.covers(key) { marks.has(held) }
   }
 
-  claim if status(key, attempts) is :checked {
+  claim if status(:exactly(key), attempts) is :checked {
     any attempt in attempts { attempt.marks().has(held) }
   }
 }

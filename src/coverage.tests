@@ -8,14 +8,14 @@ fn capped(search: Search) -> Attempt {
 }
 
 test "only a covering search that returned in full checks a variation" {
-  expect status("kwik", []) == :not_searched
-  expect status("kwik", [full(prefix("wik"))]) == :not_searched
-  expect status("kwik", [full(substring("wik"))]) == :checked
-  expect status("kwik", [capped(prefix("kw")), full(prefix("kwy"))]) == :capped
-  expect status("kwik", [capped(prefix("kw")), full(prefix("kwi"))]) == :checked
-  expect status("kwik", [
-    Attempt { search: prefix("kw"), outcome: each(:rejected, :failed("503")) },
-  ]) == :failed
+  kwik = Pattern.exactly("kwik")
+  expect status(kwik, []) == :not_searched
+  expect status(kwik, [full(prefix("wik"))]) == :not_searched
+  expect status(kwik, [full(substring("wik"))]) == :checked
+  expect status(kwik, [capped(prefix("kw")), full(prefix("kwy"))]) == :capped
+  expect status(kwik, [capped(prefix("kw")), full(prefix("kwi"))]) == :checked
+  expect status(kwik, [Attempt { search: prefix("kw"), outcome: each(:rejected, :failed("503")) }])
+    == :failed
 }
 
 test "a variation is a gap unless both registers checked it" {
@@ -23,9 +23,30 @@ test "a variation is a gap unless both registers checked it" {
     Survey { register: :national, attempts: [full(prefix("kw"))] },
     Survey { register: :international, attempts: [full(substring("wik")), capped(prefix("q"))] },
   ]
-  variations = ["kwik", "kwyk", "quik"].map(key => Variation { key, changes: 1 })
+  variations = ["kwik", "kwyk", "quik"].map(key => Pattern.exactly(key))
   expect gaps(variations, surveys) == [
-    Gap { key: "kwyk", reasons: [(:international, :not_searched)] },
-    Gap { key: "quik", reasons: [(:national, :not_searched), (:international, :capped)] },
+    Gap { pattern: :exactly("kwyk"), reasons: [(:international, :not_searched)] },
+    Gap {
+      pattern: :exactly("quik"),
+      reasons: [(:national, :not_searched), (:international, :capped)],
+    },
+  ]
+}
+
+test "a pattern is a gap unless each register has one full search that covers it" {
+  surveys = [
+    Survey { register: :national, attempts: [full(prefix("lu")), capped(substring("umo"))] },
+    Survey { register: :international, attempts: [full(substring("m")), full(prefix("lumo"))] },
+  ]
+  wanted: List<Pattern> = [
+    :anywhere("lumo"),
+    :around("l", "mo"),
+    :around("lu", "o"),
+    :around("lum", ""),
+  ]
+  expect gaps(wanted, surveys) == [
+    Gap { pattern: :anywhere("lumo"), reasons: [(:national, :capped)] },
+    Gap { pattern: :around("l", "mo"), reasons: [(:national, :not_searched)] },
+    Gap { pattern: :around("lu", "o"), reasons: [(:international, :not_searched)] },
   ]
 }

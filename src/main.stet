@@ -10,6 +10,7 @@ import system
 import tasks
 import web
 import ./coverage
+import ./patterns
 import ./register { Connection }
 import ./report { Finding }
 import ./resemblance { Lookup }
@@ -141,7 +142,7 @@ fn screen(job: Job, options: Options) -> (Text, Bool) {
         options.top,
       ),
       variation_count: variations_by_name[at].size,
-      gaps: coverage.gaps(variations_by_name[at], surveys),
+      gaps: coverage.gaps(patterns.exact(variations_by_name[at]), surveys),
     })
   }
 
@@ -161,7 +162,7 @@ spec fn is_finding_for(
     and finding.shortlist
       == shortlist.rank(candidate, Lookup.of(wanted), seen, studio_rules, options.top)
     and finding.variation_count == wanted.size
-    and finding.gaps == coverage.gaps(wanted, surveys)
+    and finding.gaps == coverage.gaps(patterns.exact(wanted), surveys)
 }
 
 fn main() -> u8 {

@@ -1,14 +1,17 @@
-// The shapes of mark that --deep looks for, beyond a name's variations.
+// The shapes of mark that the searches look for: a name's variations, and the wider patterns that
+// --deep adds.
 import ./searches { Search }
 import ./variations { Candidate, Variation }
 
 // A * stands for any letters and digits, or none.
 pub type Pattern =
+  | exactly(Text)       // A variation is checked as a pattern with no *.
   | anywhere(Text)      // *lumo*
   | around(Text, Text)  // lu*o
 
 pub fn Pattern.text(self) -> Text {
   match self {
+    :exactly(key) => key
     :anywhere(run) => "*{run}*"
     :around(start, end) => "{start}*{end}"
   }
@@ -17,17 +20,22 @@ pub fn Pattern.text(self) -> Text {
 // Returns whether this search is bound to find every mark that fits the pattern.
 pub fn Pattern.is_covered_by(self, search: Search) -> Bool {
   match self {
+    :exactly(key) => search.covers(key)
     :anywhere(run) => search.kind is :substring and search.covers(run)
     :around(start, end) =>
       search.covers(start) or (search.kind is :substring and search.covers(end))
   }
 }
 
+pub fn exact(variations: [Variation]) -> List<Pattern> {
+  variations.map(variation => Pattern.exactly(variation.key))
+}
+
 // In a shorter name, too little would be left beside the letter that's replaced.
 const shortest_with_wildcard = 3
 
-// Returns a name's patterns, each once, in the order of the report.
-pub fn of(candidate: Candidate, variations: [Variation]) -> List<Pattern> {
+// Returns the patterns that --deep adds for a name, each once, in the order of the report.
+pub fn deep(candidate: Candidate, variations: [Variation]) -> List<Pattern> {
   runs = Set.of(variations.map(variation => variation.key) + candidate.key_words)
   var found: List<Pattern> = runs.map(run => Pattern.anywhere(run))
   letters = candidate.letters

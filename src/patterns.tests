@@ -3,7 +3,7 @@ import ./searches { Kind }
 
 fn of_name(name: Str, max_changes: Size = 1) -> List<Pattern> {
   own = candidate(name)
-  of(own, own.variations(max_changes))
+  deep(own, own.variations(max_changes))
 }
 
 fn listed(name: Str, max_changes: Size = 1) -> Text {

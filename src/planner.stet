@@ -11,7 +11,7 @@ const max_tries_of_a_search = 2
 
 // Returns none once no search is worth a request.
 pub fn next_search(variations: [Variation], attempts: [Attempt], requests_left: Int) -> Search? {
-  open = variations.filter(v => coverage.status(v.key, attempts) is not :checked)
+  open = variations.filter(v => coverage.status(:exactly(v.key), attempts) is not :checked)
 
   // An exact match matters most, so the names' own spellings come first, and a request is kept back
   // for each one's narrowest search.

@@ -33,7 +33,7 @@ fn plan(
 }
 
 fn count_checked(variations: [Variation], attempts: [Attempt]) -> Int {
-  variations.count(v => coverage.status(v.key, attempts) is :checked)
+  variations.count(v => coverage.status(:exactly(v.key), attempts) is :checked)
 }
 
 test "one search is enough for variations that share most of their letters" {
@@ -99,13 +99,14 @@ test "with enough requests, all that could be checked is, and none is wasted" (
   held = others.map(word => spell(word))
   attempts = plan(variations, held, 1, 10_000)
   for v in variations {
-    expect (coverage.status(v.key, attempts) is :checked)
+    expect (coverage.status(:exactly(v.key), attempts) is :checked)
       == (held.count(key => key.starts_with(v.key)) <= 1)
   }
 
   for at, attempt in attempts {
     expect variations.any(v => {
-      attempt.search.covers(v.key) and coverage.status(v.key, attempts[..at]) is not :checked
+      attempt.search.covers(v.key)
+        and coverage.status(:exactly(v.key), attempts[..at]) is not :checked
     })
 
     expect not attempts[..at].any(earlier => earlier.search == attempt.search)
@@ -122,14 +123,14 @@ test "with a request for each name, every own spelling that could be checked is"
   attempts = plan(keys.flat_map(key => candidate(key).variations(2)), held, 1, each(2, 3, 4))
   for key in keys {
     if held.count(other => other.starts_with(key)) <= 1 {
-      expect coverage.status(key, attempts) is :checked
+      expect coverage.status(:exactly(key), attempts) is :checked
     }
   }
 }
 
 // Whether the name was checked, or else was asked for as narrowly as it can be.
 fn had_its_chance(key: Str, attempts: [Attempt]) -> Bool {
-  coverage.status(key, attempts) is :checked or attempts.any(a => a.search == prefix(key))
+  coverage.status(:exactly(key), attempts) is :checked or attempts.any(a => a.search == prefix(key))
 }
 
 test "with a request for each name, each has its chance whichever requests fail" (

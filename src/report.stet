@@ -98,21 +98,23 @@ fn coverage_summary(finding: Finding) -> Text {
   claim result.starts_with(
     "Variations checked at both registers: {finding.variation_count - finding.gaps.size} of {finding.variation_count}."
   )
-  claim every gap in finding.gaps { has_word(result, gap.key) }
+  claim every gap in finding.gaps { has_word(result, gap.pattern.text()) }
 
   checked = finding.variation_count - finding.gaps.size
   var text = "Variations checked at both registers: {checked} of {finding.variation_count}.\n"
-  if finding.gaps.any(gap => gap.key == finding.candidate.key) {
+  if finding.gaps.any(gap => gap.pattern == :exactly(finding.candidate.key)) {
     text.add("WARNING: the name's own spelling wasn't checked, so an exact match may be missing.\n")
   }
 
   groups = finding.gaps.group_by(gap => gap.reasons)
   prove every gap in finding.gaps { groups.get(gap.reasons) is some(group) and group.has(gap) }
   for reasons, gaps in groups {
-    invariant every gap in finding.gaps { _rest.has(gap.reasons) or has_word(text, gap.key) }
+    invariant every gap in finding.gaps {
+      _rest.has(gap.reasons) or has_word(text, gap.pattern.text())
+    }
 
     why = reasons.map(((register, status)) => "{register.name}: {status_text(status)}").join("; ")
-    text.add("Not checked ({why}):\n{fill_lines(gaps.map(gap => gap.key))}")
+    text.add("Not checked ({why}):\n{fill_lines(gaps.map(gap => gap.pattern.text()))}")
   }
 
   text

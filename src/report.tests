@@ -19,9 +19,12 @@ fn finding(marks: [Mark], take gaps: List<Gap> = [], top: Size = 2) -> Finding {
 test "a name's section has its shortlist, and its gaps grouped by their reasons" {
   marks = [mark("2", "Quick", [9, 35]), mark("1", "KWIK"), mark("3", "Kwik", [25])]
   gaps: List<Gap> = [
-    Gap { key: "kwik", reasons: [(:international, :capped)] },
-    Gap { key: "quik", reasons: [(:national, :failed), (:international, :not_searched)] },
-    Gap { key: "kwyk", reasons: [(:international, :capped)] },
+    Gap { pattern: :exactly("kwik"), reasons: [(:international, :capped)] },
+    Gap {
+      pattern: :exactly("quik"),
+      reasons: [(:national, :failed), (:international, :not_searched)],
+    },
+    Gap { pattern: :exactly("kwyk"), reasons: [(:international, :capped)] },
   ]
   expect name_section(finding(marks, gaps)) == """
     == Kwik, in classes 9, 11 ==
@@ -41,10 +44,14 @@ test "a name's section has its shortlist, and its gaps grouped by their reasons"
 }
 
 test "a long list of gaps is wrapped, and none is dropped" {
-  gaps = List.filled_by(400, n => Gap { key: "kwik{n}", reasons: [(:national, :not_searched)] })
+  gaps = List.filled_by(400, n => Gap {
+    pattern: :exactly("kwik{n}"),
+    reasons: [(:national, :not_searched)],
+  })
+
   lines = coverage_summary(finding([], gaps)).lines().map(line => "{line}")
   expect lines.all(line => line.size <= 96)
-  expect lines[2..].join(" ").words().map(word => "{word}") == gaps.map(gap => gap.key)
+  expect lines[2..].join(" ").words().map(word => "{word}") == gaps.map(gap => gap.pattern.text())
 }
 
 test "marks that were all cut aren't reported as no marks" {
