@@ -10,7 +10,7 @@ import system
 import tasks
 import web
 import ./coverage
-import ./patterns
+import ./patterns { Pattern }
 import ./register { Connection }
 import ./report { Finding }
 import ./resemblance { Lookup }
@@ -18,7 +18,7 @@ import ./rules { Class, Rules }
 import ./searches { Survey }
 import ./shortlist
 import ./survey
-import ./variations { Candidate }
+import ./variations { Candidate, Variation }
 
 // Screens proposed brand names against two trademark registers.
 data Options {
@@ -26,6 +26,7 @@ data Options {
   rules: cli.File,                    // the studio's sound and spelling rules
   classes: List<Class>,               // a Nice class of the goods; repeat it for more
   changes: Size = 2,                  // the most rule changes in one variation
+  deep: Bool,                         // also look inside marks, by word and one letter away
   national_requests: Size = 20,       // the most requests to send to that register
   international_requests: Size = 20,  // the most requests to send to that register
   top: Size = 20,                     // how many marks to list for each name
@@ -92,7 +93,7 @@ fn connect() -> (Connection, Connection) {
   (register.at(national), register.at(international))
 }
 
-// Returns the report, and whether every variation was checked.
+// Returns the report, and whether every variation and pattern was checked.
 fn screen(job: Job, options: Options) -> (Text, Bool) {
   // Each register is surveyed once, within its own allowance, and nothing else sends a request.
   claim survey.run(:national).calls.size <= 1 and survey.run(:international).calls.size <= 1
@@ -117,11 +118,19 @@ fn screen(job: Job, options: Options) -> (Text, Bool) {
   }
 
   claim any report.render(findings, _) returned text {
-    result == (text, every finding in findings { finding.gaps.is_empty() })
+    result
+      == (
+        text,
+        every finding in findings { finding.gaps.is_empty() and finding.pattern_gaps.is_empty() },
+      )
   }
 
   // The names are planned together, since one search may serve several.
   variations_by_name = job.candidates.map(candidate => candidate.variations(options.changes))
+  patterns_by_name = List.filled_by(job.candidates.size, at => {
+    patterns_for(job.candidates[at], variations_by_name[at], options)
+  })
+
   wanted = variations_by_name.flat_map(list => list)
   (national, international) = tasks.all(
     () => survey.run(:national, job.national, wanted, options.national_requests),
@@ -143,10 +152,17 @@ fn screen(job: Job, options: Options) -> (Text, Bool) {
       ),
       variation_count: variations_by_name[at].size,
       gaps: coverage.gaps(patterns.exact(variations_by_name[at]), surveys),
+      pattern_count: patterns_by_name[at].size,
+      pattern_gaps: coverage.gaps(patterns_by_name[at], surveys),
     })
   }
 
-  (report.render(findings, surveys), findings.all(finding => finding.gaps.is_empty()))
+  is_all_checked = findings.all(each => each.gaps.is_empty() and each.pattern_gaps.is_empty())
+  (report.render(findings, surveys), is_all_checked)
+}
+
+fn patterns_for(candidate: Candidate, wanted: [Variation], options: Options) -> List<Pattern> {
+  if options.deep { patterns.deep(candidate, wanted) } else { [] }
 }
 
 spec fn is_finding_for(
@@ -163,6 +179,12 @@ spec fn is_finding_for(
       == shortlist.rank(candidate, Lookup.of(wanted), seen, studio_rules, options.top)
     and finding.variation_count == wanted.size
     and finding.gaps == coverage.gaps(patterns.exact(wanted), surveys)
+    and if options.deep {
+      deep = patterns.deep(candidate, wanted)
+      finding.pattern_count == deep.size and finding.pattern_gaps == coverage.gaps(deep, surveys)
+    } else {
+      finding.pattern_count == 0 and finding.pattern_gaps.is_empty()
+    }
 }
 
 fn main() -> u8 {

@@ -484,3 +484,40 @@ test "whichever calls fail, a mark is either listed once or admitted to be unche
     expect Peers.requests.all((_, count) => count <= 8)
   })
 }
+
+// ## --deep
+
+test "--deep needs the registers' addresses, and good common words" {
+  (rules_json, message) =
+    each((`{}`, "NATIONAL_REGISTER_URL"), (`{"common_words": ["the", "of the"]}`, "common_words"))
+  expect_refusal("--class 11 --deep Lumo", rules_json, message)
+}
+
+test "with no requests, every pattern is in the report, in order" {
+  with_registers(() => {
+    write_file("rules.json", `{"sounds": [{"alike": ["c", "k"]}], "common_words": ["The"]}`)
+    run = run_screen("--deep --national-requests 0 --international-requests 0 'The Oak' Go")
+    why = "Not checked (national: not searched; international: not searched):"
+    expect section_of("The Oak", run).ends_with("""
+        theoak theoac
+      Patterns checked at both registers: 0 of 9.
+      {why}
+        *theoak* *theoac* *oak* *heoak t*eoak th*oak the*ak theo*k theoa*
+
+      """)
+    expect section_of("Go", run)
+      .ends_with("Patterns checked at both registers: 0 of 1.\n{why}\n  *go*\n")
+    expect run.exit_code == 1
+  })
+}
+
+test "an unchecked pattern gives exit 1, but no WARNING" {
+  with_registers(() => {
+    write_file("rules.json", `{}`)
+    run = run_screen("--deep --national-requests 1 --international-requests 50 Lumora")
+    expect run.stdout.contains("1 of 1.\nPatterns checked at both registers: 0 of 7.\n")
+    expect run.stdout.contains("the national register ==\nprefix  lumora  full: 0 marks\n")
+    expect run.exit_code == 1 and not run.stdout.contains("WARNING")
+    expect Peers.requests.get("national") == 1
+  })
+}

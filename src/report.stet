@@ -1,4 +1,4 @@
-// The report for the lawyer: each name's shortlist and unchecked variations, and then the searches.
+// The report for the lawyer: each name's shortlist and what wasn't checked, and then the searches.
 import printf
 import unicode
 import ./coverage { Gap, Status }
@@ -13,6 +13,8 @@ pub data Finding {
   shortlist: Shortlist,
   variation_count: Size,
   gaps: List<Gap>,
+  pattern_count: Size = 0,  // A name has patterns just when --deep is given.
+  pattern_gaps: List<Gap> = [],
 }
 
 pub fn render(findings: [Finding], surveys: [Survey]) -> Text {
@@ -25,13 +27,15 @@ pub fn render(findings: [Finding], surveys: [Survey]) -> Text {
 
 fn name_section(finding: Finding) -> Text {
   claim result.starts_with("== {printf.replace_control_chars(finding.candidate.name)}, in ")
-  claim result.ends_with(" ==\n{shortlist_table(finding.shortlist)}\n{coverage_summary(finding)}")
+  claim result.ends_with(
+    " ==\n{shortlist_table(finding.shortlist)}\n{coverage_summary(finding)}{pattern_summary(finding)}"
+  )
 
   name = printf.replace_control_chars(finding.candidate.name)
   classes = finding.candidate.classes.map(class => "{class}").join(", ")
   noun = if finding.candidate.classes.size == 1 { "class" } else { "classes" }
   heading = "== {name}, in {noun} {classes} =="
-  "{heading}\n{shortlist_table(finding.shortlist)}\n{coverage_summary(finding)}"
+  "{heading}\n{shortlist_table(finding.shortlist)}\n{coverage_summary(finding)}{pattern_summary(finding)}"
 }
 
 fn shortlist_table(list: Shortlist) -> Text {
@@ -106,15 +110,33 @@ fn coverage_summary(finding: Finding) -> Text {
     text.add("WARNING: the name's own spelling wasn't checked, so an exact match may be missing.\n")
   }
 
-  groups = finding.gaps.group_by(gap => gap.reasons)
-  prove every gap in finding.gaps { groups.get(gap.reasons) is some(group) and group.has(gap) }
-  for reasons, gaps in groups {
-    invariant every gap in finding.gaps {
-      _rest.has(gap.reasons) or has_word(text, gap.pattern.text())
-    }
+  text + gaps_by_reason(finding.gaps)
+}
+
+fn pattern_summary(finding: Finding) -> Text {
+  claim if finding.pattern_count > 0 {
+    result.starts_with(
+      "Patterns checked at both registers: {finding.pattern_count - finding.pattern_gaps.size} of {finding.pattern_count}."
+    ) and every gap in finding.pattern_gaps { has_word(result, gap.pattern.text()) }
+  }
+
+  if finding.pattern_count == 0 { return "" }
+  checked = finding.pattern_count - finding.pattern_gaps.size
+  count = "Patterns checked at both registers: {checked} of {finding.pattern_count}.\n"
+  count + gaps_by_reason(finding.pattern_gaps)
+}
+
+fn gaps_by_reason(gaps: [Gap]) -> Text {
+  claim every gap in gaps { has_word(result, gap.pattern.text()) }
+
+  var text = ""
+  groups = gaps.group_by(gap => gap.reasons)
+  prove every gap in gaps { groups.get(gap.reasons) is some(alike) and alike.has(gap) }
+  for reasons, group in groups {
+    invariant every gap in gaps { _rest.has(gap.reasons) or has_word(text, gap.pattern.text()) }
 
     why = reasons.map(((register, status)) => "{register.name}: {status_text(status)}").join("; ")
-    text.add("Not checked ({why}):\n{fill_lines(gaps.map(gap => gap.pattern.text()))}")
+    text.add("Not checked ({why}):\n{fill_lines(group.map(gap => gap.pattern.text()))}")
   }
 
   text

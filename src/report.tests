@@ -43,6 +43,26 @@ test "a name's section has its shortlist, and its gaps grouped by their reasons"
     """
 }
 
+test "a section ends with its patterns' count, and the unchecked ones by their reasons" {
+  pattern_gaps: List<Gap> = [
+    Gap { pattern: :anywhere("kwik"), reasons: [(:national, :capped)] },
+    Gap { pattern: :around("k", "ik"), reasons: [(:international, :failed)] },
+    Gap { pattern: :around("", "wik"), reasons: [(:national, :capped)] },
+  ]
+  expect name_section(Finding { ..finding([]), pattern_count: 5, pattern_gaps }) == """
+    == Kwik, in classes 9, 11 ==
+    The searches found no close mark.
+
+    Variations checked at both registers: 500 of 500.
+    Patterns checked at both registers: 2 of 5.
+    Not checked (national: results capped):
+      *kwik* *wik
+    Not checked (international: search failed):
+      k*ik
+
+    """
+}
+
 test "a long list of gaps is wrapped, and none is dropped" {
   gaps = List.filled_by(400, n => Gap {
     pattern: :exactly("kwik{n}"),
