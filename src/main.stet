@@ -98,7 +98,7 @@ fn screen(job: Job, options: Options) -> (Text, Bool) {
   // Each register is surveyed once, within its own allowance, and nothing else sends a request.
   claim survey.run(:national).calls.size <= 1 and survey.run(:international).calls.size <= 1
   claim never uses web.Http except [survey.run]
-  claim before survey.run(register, connection, _, allowed) {
+  claim before survey.run(register, connection, _, _, allowed) {
     match register {
       :national => identical(connection, job.national) and allowed == options.national_requests
       :international =>
@@ -132,9 +132,12 @@ fn screen(job: Job, options: Options) -> (Text, Bool) {
   })
 
   wanted = variations_by_name.flat_map(list => list)
+  deep = patterns_by_name.flat_map(list => list)
   (national, international) = tasks.all(
-    () => survey.run(:national, job.national, wanted, options.national_requests),
-    () => survey.run(:international, job.international, wanted, options.international_requests),
+    () => survey.run(:national, job.national, wanted, deep, options.national_requests),
+    () => survey.run(
+      :international, job.international, wanted, deep, options.international_requests,
+    ),
   )
 
   surveys = [national, international]

@@ -17,6 +17,7 @@ shared type Registers {
   cap: Int = 2,
   spoiler: Text? = none,          // the number of a mark that spoils any answer that matches it
   national_answer: Text? = none,  // what that register sends, whatever it's asked
+  caps_substrings: Bool = false,  // whether it has too many marks for any substring search
   requests: Map<Text, Int> = Map(),
 }
 
@@ -26,6 +27,10 @@ Registers is Peers {
     @requests.increment(request.peer)
     if request.peer == "national" and @national_answer is some(body) {
       return FakeResponse { body }
+    }
+
+    if request.peer == "national" and @caps_substrings and request.query.has("substring") {
+      return FakeResponse { body: `{"total": 500, "marks": []}` }
     }
 
     held = if request.peer == "national" { @national } else { @international }
@@ -519,5 +524,69 @@ test "an unchecked pattern gives exit 1, but no WARNING" {
     expect run.stdout.contains("the national register ==\nprefix  lumora  full: 0 marks\n")
     expect run.exit_code == 1 and not run.stdout.contains("WARNING")
     expect Peers.requests.get("national") == 1
+  })
+}
+
+// Screens with --deep and these rules, where only the national register has marks.
+fn run_deep(rules_json: Str, held: [Str], arguments: Str) -> CommandResult {
+  write_file("rules.json", rules_json)
+  Peers.national = List.filled_by(held.size, at => mark("N{at + 1}", held[at]))
+  Peers.international = []
+  Peers.cap = 100
+  run_screen("--deep --national-requests 50 --international-requests 50 {arguments}")
+}
+
+test "--deep finds a name inside a mark, and marks that are one letter away" {
+  with_registers(() => {
+    run = run_deep(`{}`, ["THE LUMORA", "DUMORA", "LUNORA", "LUMRA", "LUCKY FEDORA"], "Lumora")
+    expect rows_of(section_of("Lumora", run)) == [
+      "90 90% same live THE LUMORA national N1 11 Acme",
+      "83 83% same live DUMORA national N2 11 Acme",
+      "83 83% same live LUNORA national N3 11 Acme",
+      "83 83% same live LUMRA national N4 11 Acme",
+    ]
+    expect section_of("Lumora", run)
+      .ends_with("both registers: 1 of 1.\nPatterns checked at both registers: 7 of 7.\n")
+    expect run.exit_code == 0
+  })
+}
+
+test "--deep finds marks by their words, and by a variation inside them" {
+  with_registers(() => {
+    run = run_deep(
+      `{"sounds": [{"alike": ["i", "y"]}], "common_words": ["the", "and"]}`,
+      [
+        "EMBER & OAK", "EMBER LIGHTING", "EMBERTON MILLS", "SALT AND PEPPER", "LITE KWIK",
+        "ECOKWIKLYTEZONE",
+      ],
+      "'Oak and Ember' 'Kwik Lite'",
+    )
+    expect rows_of(section_of("Oak and Ember", run)) == [
+      "90 90% same live EMBER & OAK national N1 11 Acme",
+      "70 70% same live EMBER LIGHTING national N2 11 Acme",
+    ]
+    expect rows_of(section_of("Kwik Lite", run)) == [
+      "90 90% same live LITE KWIK national N5 11 Acme",
+      "65 65% same live ECOKWIKLYTEZONE national N6 11 Acme",
+    ]
+    expect run.stdout.count("Patterns checked at both registers: 14 of 14.\n") == 2
+    expect run.exit_code == 0
+  })
+}
+
+test "where every substring search is capped, prefixes check all the patterns that they can" {
+  with_registers(() => {
+    Peers.caps_substrings = true
+    (name, count, unchecked) =
+      each(("Lumora", "5 of 7", "*lumora* *umora"), ("Lumo", "3 of 5", "*lumo* *umo"))
+    run = run_deep(`{}`, [], name)
+    expect section_of(name, run).ends_with("""
+      Variations checked at both registers: 1 of 1.
+      Patterns checked at both registers: {count}.
+      Not checked (national: results capped):
+        {unchecked}
+
+      """)
+    expect run.exit_code == 1
   })
 }

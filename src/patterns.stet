@@ -17,6 +17,14 @@ pub fn Pattern.text(self) -> Text {
   }
 }
 
+// Returns the letters between the *s.
+pub fn Pattern.runs(self) -> List<Text> {
+  match self {
+    :exactly(run) | :anywhere(run) => [run]
+    :around(start, end) => [start, end].filter(run => run != "")
+  }
+}
+
 // Returns whether this search is bound to find every mark that fits the pattern.
 pub fn Pattern.is_covered_by(self, search: Search) -> Bool {
   match self {

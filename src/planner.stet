@@ -1,6 +1,7 @@
 // Chooses a register's next search. A short search covers many variations but is likely to be
 // capped, so each choice is the one that's expected to check the most, given the answers so far.
 import ./coverage
+import ./patterns { Pattern }
 import ./searches { Attempt, Search }
 import ./variations { Variation }
 
@@ -25,22 +26,46 @@ pub fn next_search(variations: [Variation], attempts: [Attempt], requests_left: 
   due_keys = own_keys.filter(key => failures(key, attempts) == fewest_failures)
   if due_keys.first() is some(key) and requests_left <= own_keys.size { return narrowest(key) }
 
+  best = best_search(weigh_searches(open), attempts, search => {
+    due_keys.is_empty() or due_keys.any(key => search.covers(key))
+  })
+
+  // Even if a name can't be checked, the part of the results that comes back may hold its match.
+  best else due_keys.first().map(key => narrowest(key))
+}
+
+// Returns none once no search could check another of the patterns.
+pub fn next_deep_search(wanted: [Pattern], attempts: [Attempt]) -> Search? {
+  var weights = Map<Search, F64>()
+  for pattern in wanted {
+    if coverage.status(pattern, attempts) is :checked { continue }
+
+    // A search's first pattern counts for half. One that checks no other can wait, since a wider
+    // search that's needed anyway often checks that pattern too.
+    for search in searches_for(pattern, attempts) { weights.get_or_insert(search, -0.5) += 1.0 }
+  }
+
+  best_search(weights, attempts, _ => true)
+}
+
+fn best_search(
+  weights: Map<Search, F64>,
+  attempts: [Attempt],
+  is_due: fn(Search) -> Bool,
+) -> Search? {
   var chances = Map<Int, F64>()
   var best: Search? = none, best_rank = (0.0, 0)
-  for search, weight in weigh_searches(open) {
+  for search, weight in weights {
     level = narrowness(search)
     chance = chances.get_or_insert_by(level, () => chance_of_full_answer(level, attempts))
     rank = (weight * chance, level)
-    if rank > best_rank
-        and (due_keys.is_empty() or due_keys.any(key => search.covers(key)))
-        and is_worth_trying(search, attempts) {
+    if rank > best_rank and is_due(search) and is_worth_trying(search, attempts) {
       best = search
       best_rank = rank
     }
   }
 
-  // Even if a name can't be checked, the part of the results that comes back may hold its match.
-  best else due_keys.first().map(key => narrowest(key))
+  best
 }
 
 fn narrowest(key: Str) -> Search { Search { kind: :prefix, text: key } }
@@ -74,12 +99,30 @@ fn weigh_searches(variations: [Variation]) -> Map<Search, F64> {
   weights
 }
 
-fn searches_covering(key: Str) -> Set<Search> {
+// A long run of letters may be too common in its parts, so it's also searched for whole. The
+// lengths in between could check no more than that does, unless it fails.
+fn searches_for(pattern: Pattern, attempts: [Attempt]) -> Set<Search> {
+  var found = Set<Search>()
+  for run in pattern.runs() {
+    whole = Search { kind: :substring, text: run }
+    has_failed = attempts.any(a => a.outcome is :failed(_) and a.search == whole)
+    longest = if has_failed { run.char_count() } else { longest_substring }
+    for search in searches_covering(run, longest) {
+      if pattern.is_covered_by(search) { found.add(search) }
+    }
+
+    found.add(whole)
+  }
+
+  found
+}
+
+fn searches_covering(key: Str, longest: Int = longest_substring) -> Set<Search> {
   letters = key.char_list()
   var found = Set<Search>()
   for end in 1..=letters.size {
     found.add(Search { kind: :prefix, text: Text.from_chars(letters[..end]) })
-    for start in max(end - longest_substring, 0)..end {
+    for start in max(end - longest, 0)..end {
       found.add(Search { kind: :substring, text: Text.from_chars(letters[start..end]) })
     }
   }

@@ -20,16 +20,17 @@ fn plan(
       continue
     }
 
-    found = held.filter(key => search.covers(key))
-    var marks = List<searches.Mark>()
-    for at, key in found.first_items(cap) { marks.push(mark("{at}", key)) }
-    attempts.push(Attempt {
-      search,
-      outcome: searches.outcome_of(Page { total: found.size, marks }),
-    })
+    attempts.push(ask(search, held, cap))
   }
 
   attempts
+}
+
+fn ask(search: Search, held: [Text], cap: Int) -> Attempt {
+  found = held.filter(key => search.covers(key))
+  var marks = List<searches.Mark>()
+  for at, key in found.first_items(cap) { marks.push(mark("{at}", key)) }
+  Attempt { search, outcome: searches.outcome_of(Page { total: found.size, marks }) }
 }
 
 fn count_checked(variations: [Variation], attempts: [Attempt]) -> Int {
@@ -171,4 +172,80 @@ test "a few searches check dozens of variations, even in a crowded register" {
   attempts = plan(variations, held, 50, 20)
   expect variations.size == 51 and count_checked(variations, attempts) == 51
   expect attempts.size <= 10 and attempts.any(a => a.outcome is :capped(_))
+}
+
+// ## Patterns
+
+fn patterns_of(name: Str) -> List<Pattern> {
+  own = candidate(name)
+  patterns.deep(own, own.variations(1))
+}
+
+// Plans until no search is left, against a register at which the `broken` searches always fail.
+fn plan_deep(wanted: [Pattern], held: [Text], cap: Int, broken: [Search] = []) -> List<Attempt> {
+  var attempts = List<Attempt>()
+  while next_deep_search(wanted, attempts) is some(search) {
+    failure = Attempt { search, outcome: :failed("503") }
+    attempts.push(if broken.has(search) { failure } else { ask(search, held, cap) })
+  }
+
+  attempts
+}
+
+fn is_checked(pattern: Pattern, attempts: [Attempt]) -> Bool {
+  coverage.status(pattern, attempts) is :checked
+}
+
+test "searches that check many patterns come first" {
+  wanted = patterns_of(each("Lumo", "Lumora", "Kwik Lite", "Oak and Ember"))
+  attempts = plan_deep(wanted, [], 5)
+  expect attempts.size <= 4 and wanted.all(pattern => is_checked(pattern, attempts))
+  expect wanted.count(pattern => is_checked(pattern, attempts[..1])) >= wanted.size.ceil_div(3)
+}
+
+test "a long run is searched for whole if its parts are capped, and nearly whole if that fails" {
+  wanted = [Pattern.anywhere("abcdefghij")]
+  held: List<Text> = ["abcdefghi", "cdefghij"]
+  expect is_checked(wanted[0], plan_deep(wanted, held, 0))
+  attempts = plan_deep(wanted, held, 0, broken: [substring("abcdefghij")])
+  expect attempts.last()?.search == substring("bcdefghij") and is_checked(wanted[0], attempts)
+}
+
+// Every search that's made of this text's letters.
+fn all_searches(text: Str) -> List<Search> {
+  var found = List<Search>()
+  for end in 1..=text.size {
+    for start in 0..end {
+      found.extend([prefix(text[start..end]), substring(text[start..end])])
+    }
+  }
+
+  found
+}
+
+test "every pattern that any search could check is checked, and no search is wasted" (
+  first: Word,
+  second: Word,
+  others: List<Word>,
+) {
+  key = spell(first) + spell(second)
+  wanted = patterns_of("{spell(first)} {spell(second)}")
+  held = others.flat_map(word => [spell(word) + spell(second), spell(first) + spell(word)])
+  broken: List<Search> = [substring(key), prefix(key[..1])]
+  attempts = plan_deep(wanted, held, 1, broken)
+  for pattern in wanted {
+    could_be = all_searches(pattern.text().replace("*", "")).any(search => {
+      pattern.is_covered_by(search)
+        and not broken.has(search)
+        and held.count(each => search.covers(each)) <= 1
+    })
+
+    expect is_checked(pattern, attempts) == could_be
+  }
+
+  for at, attempt in attempts {
+    expect wanted.any(p => p.is_covered_by(attempt.search) and not is_checked(p, attempts[..at]))
+    repeats = attempts[..at].count(earlier => earlier.search == attempt.search)
+    expect repeats <= if broken.has(attempt.search) { 1 } else { 0 }
+  }
 }

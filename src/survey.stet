@@ -1,9 +1,10 @@
 // Spends one register's requests, planning each search from the answers before it.
 import tasks
 import web
+import ./patterns { Pattern }
 import ./planner
 import ./register { Connection }
-import ./searches { Attempt, Ending, Register, Survey }
+import ./searches { Attempt, Ending, Register, Search, Survey }
 import ./variations { Variation }
 
 // A search is tried twice, so this gives a second search its chance too.
@@ -16,6 +17,7 @@ pub fn run(
   register: Register,
   connection: Connection,
   variations: [Variation],
+  deep: [Pattern],
   max_requests: Size,
 ) -> Survey {
   claim web.Http.send.calls.size <= max_requests
@@ -35,7 +37,7 @@ pub fn run(
 
   var attempts = List<Attempt>(), failures = 0, pause = 0s
   var ending = Ending.finished
-  while planner.next_search(variations, attempts, max_requests - attempts.size) is some(search) {
+  while next_search(variations, deep, attempts, max_requests - attempts.size) is some(search) {
     // Each request is recorded as an attempt, even if it fails, so counting those is enough.
     invariant web.Http.send.calls.size <= attempts.size <= max_requests
 
@@ -52,6 +54,17 @@ pub fn run(
   }
 
   Survey { register, attempts, ending }
+}
+
+// The variations are planned as if there were no patterns, which get just the requests left over.
+fn next_search(
+  variations: [Variation],
+  deep: [Pattern],
+  attempts: [Attempt],
+  requests_left: Int,
+) -> Search? {
+  planner.next_search(variations, attempts, requests_left)
+    else planner.next_deep_search(deep, attempts)
 }
 
 fn reason_to_stop(requests_left: Int, failures: Int, pause: Duration) -> Ending? {

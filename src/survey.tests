@@ -4,11 +4,15 @@ fn empty() -> web.SendResult { web.reply(200, `{"total":0,"marks":[]}`) }
 fn busy(seconds: Str) -> web.SendResult { web.reply(429, "", [("retry-after", seconds)]) }
 
 // Surveys a name that one search covers, at a register that gives these replies and then 404s.
-fn survey_with(take replies: List<web.SendResult>, max_requests: Size = 20) -> Survey {
+fn survey_with(
+  take replies: List<web.SendResult>,
+  max_requests: Size = 20,
+  deep: [Pattern] = [],
+) -> Survey {
   var http = web.FakeHttp { replies }
   connection = register.at("https://register.example")
   survey = with Http = edit http {
-    run(:national, connection, candidate("Kodama").variations(2), max_requests)
+    run(:national, connection, candidate("Kodama").variations(2), deep, max_requests)
   }
 
   expect http.sent.size == survey.attempts.size
@@ -73,4 +77,42 @@ test "what a register answered is kept when it goes on to fail" {
   survey = survey_with([web.reply(200, one_of_nine)])
   expect survey.ending == :kept_failing
     and survey.attempts[0].marks().map(m => m.name) == ["Kodama"]
+}
+
+// ## Patterns
+
+const finch: List<Pattern> = [:anywhere("finch")]
+
+test "patterns get what's left of the same allowance" {
+  (allowed, asked, ending) =
+    each((1, "kodama", Ending.out_of_requests), (2, "odama finch", Ending.finished))
+  survey = survey_with([empty(), empty()], allowed, finch)
+  expect survey.attempts.map(a => a.search.text).join(" ") == asked and survey.ending == ending
+}
+
+// Surveys Q, whose only two searches each get this reply, and then a pattern that gets it too.
+fn survey_of_q(reply: web.SendResult) -> Survey {
+  var http = web.FakeHttp { replies: List.filled(20, reply) }
+  connection = register.at("https://register.example")
+  with Http = edit http {
+    run(:national, connection, candidate("Q").variations(0), finch, 20)
+  }
+}
+
+test "failures in a row that end with the variations' last search leave the patterns unasked" {
+  survey = survey_of_q(web.reply(503))
+  expect survey.attempts.map(a => a.search.text) == ["q", "q", "q", "q"]
+  expect survey.ending == :kept_failing
+}
+
+test "a Retry-After on the variations' last search holds for the patterns" {
+  (seconds, asked) = each((45, "q finch"), (3600, "q"))
+  started = Clock.now()
+  survey = survey_of_q(web.reply(400, "", [("retry-after", "{seconds}")]))
+  expect survey.attempts.map(a => a.search.text).join(" ") == asked
+  expect if seconds == 45 {
+    Clock.now() - started >= 45s
+  } else {
+    survey.ending == :told_to_wait(1h)
+  }
 }
