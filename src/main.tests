@@ -4,7 +4,7 @@ import server/scenarios {
   CommandResult, FakeResponse, PeerRequest, Peers, checkpoint, peer_address, run_command, set_peer,
   write_file,
 }
-import ./samples { mark, rules_text }
+import ./samples { Word, mark, rules_text, spell }
 import ./searches { Mark }
 
 with scenarios
@@ -588,5 +588,94 @@ test "where every substring search is capped, prefixes check all the patterns th
 
       """)
     expect run.exit_code == 1
+  })
+}
+
+fn unchecked_in(run: CommandResult) -> List<Text> {
+  lines = run.stdout.lines().filter(line => line.starts_with("  ") and not line.ends_with("Acme"))
+  lines.flat_map(line => line.words().map(word => "{word}"))
+}
+
+// Returns each line of a register's log, without its spacing.
+fn searches_in(run: CommandResult, register: Str) -> List<Text> {
+  log = run.stdout.cut_text("the {register} register ==\n").1 else panic("each has a log")
+  lines = log.cut_text("\n== ").0.lines().filter(line => not line.starts_with("Stopped"))
+  lines.map(line => line.words().list().join(" "))
+}
+
+type Allowance = Int where 0 <= it <= 12
+
+test "--deep begins with the same searches, loses nothing, and keeps to the allowance" (
+  name: Word,
+  others: [Word; 6],
+  allowed: Allowance,
+  has_spoiler: Bool,
+) {
+  with_registers(() => {
+    key = spell(name)
+    Peers.national = List.filled_by(6, at => mark("N{at}", spell(others[at]) + key[1..]))
+    Peers.international = List.filled_by(6, at => mark("W{at}", key + spell(others[at])[1..]))
+    Peers.spoiler = if has_spoiler { "N0" } else { none }
+    arguments = "--national-requests {allowed} --international-requests {allowed} {key} Kwik"
+    plain = run_screen(arguments)
+    Peers.requests = Map()
+    deep = run_screen("--deep {arguments}")
+    for register in ["national", "international"] {
+      (before, after) = (searches_in(plain, register), searches_in(deep, register))
+      expect after.first_items(before.size) == before
+      expect after.size == (Peers.requests.get(register) else 0) and after.size <= allowed
+    }
+
+    for each in [key, "Kwik"] {
+      found = rows_of(section_of(each, deep))
+      expect rows_of(section_of(each, plain)).all(row => found.has(row))
+    }
+
+    expect unchecked_in(deep).all(each => each.contains("*") or unchecked_in(plain).has(each))
+    expect deep.exit_code == if unchecked_in(deep).is_empty() { 0 } else { 1 }
+  })
+}
+
+// Each of these marks is close to Blue Kit, and fits the pattern beside it.
+const fitting_marks: List<(Text, Text)> = [
+  ("The Blue Kit", "*bluekit*"),
+  ("Ecobluecytzone", "*bluecyt*"),
+  ("Blue Lagoon", "*blue*"),
+  ("First Aid Kit", "*kit*"),
+  ("Glue Kit", "*luekit"),
+  ("Bue Kit", "b*uekit"),
+  ("Blue Knit", "bluek*t"),
+  ("Bluekin", "blueki*"),
+]
+
+test "whatever is capped or fails, a mark that fits a pattern is listed once or admitted to be unchecked" {
+  with_registers(() => {
+    marks = List.filled_by(fitting_marks.size, at => mark("{at}", fitting_marks[at].0))
+    Peers.national = copy marks[..4]
+    Peers.international = copy marks[4..]
+    Peers.cap = each(1, 9)
+    set_peer("national", :flaky(30))
+    set_peer("international", :flaky(30))
+    run = simulate(
+      only: [],
+      () => run_screen("--deep --national-requests 12 --international-requests 12 'Blue Kit'"),
+    )
+    for at, (_, pattern) in fitting_marks {
+      times_listed = rows_of(run.stdout).count(row => row.contains("national {at} "))
+      expect times_listed == 1 or (times_listed == 0 and unchecked_in(run).has(pattern))
+    }
+
+    expect run.exit_code == if unchecked_in(run).is_empty() { 0 } else { 1 }
+    expect Peers.requests.all((_, count) => count <= 12)
+  })
+}
+
+test "a search for one name's pattern counts for another name, and its marks are compared with it" {
+  with_registers(() => {
+    run = run_deep(`{}`, ["RED FINCH"], "'Blue Finch' 'Finch Blue'")
+    row = "70 70% same live RED FINCH national N1 11 Acme"
+    expect rows_of(section_of("Finch Blue", run)) == [row] and run.exit_code == 0
+    searches = searches_in(run, "national")
+    expect searches.count(line => line.ends_with("1 mark")) == 1
   })
 }

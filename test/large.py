@@ -17,9 +17,12 @@ NAMES = """Kwiklite Lumo Fizzix Flickster Sunkiss Zookeeper Exakta Quill Mimosa 
     Quicksilverfoxclassics Crèmelux H₂Oasis""".split()
 # Each is a name that the rules make of a candidate, and is planted in the international register.
 VARIATIONS = {"Kwiklite": "quiklight", "Fizzix": "phizzyx", "Flickster": "flikstr", "Exakta": "xacta"}
+# Each takes --deep to be sure of finding, and is planted in the national register.
+HIDDEN = {"Sunkiss": "Ecosunkyszone", "Zookeeper": "The Zookeeper", "Crèmelux": "Crimelux"}
 SYLLABLES = """ka ko qui kwi ck li ly te lite light ma ra son ic ex ta ne vo ri sun fi lu mo ster
     ba de go pa tri an el or us im ve sil fox sky zo per""".split()
 ALLOWED = 60
+DEEP_ALLOWED = 250
 CAP = 200
 
 rng = random.Random(1)
@@ -34,20 +37,28 @@ def crowd(letter):
 
 port = int(os.environ["PORT"])
 requests = serve(port, cap=CAP, registers={
-    "national": crowd("N") + [mark(f"exact-{name}", name.upper(), "Rival", [11]) for name in NAMES],
+    "national": crowd("N") + [mark(f"exact-{name}", name.upper(), "Rival", [11]) for name in NAMES]
+    + [mark(f"hidden-{name}", held, "Rival", [11]) for name, held in HIDDEN.items()],
     "international": crowd("W") + [mark(f"near-{name}", key, "Rival", [11]) for name, key in VARIATIONS.items()],
 })
-run = subprocess.run(
-    [os.environ["PROGRAM"], "--rules", demo / "rules.json", "--class", "11", "--changes", "3",
-     f"--national-requests={ALLOWED}", f"--international-requests={ALLOWED}", *NAMES],
-    env={**os.environ,
-         "NATIONAL_REGISTER_URL": f"http://127.0.0.1:{port}/national",
-         "INTERNATIONAL_REGISTER_URL": f"http://127.0.0.1:{port}/international"},
-    capture_output=True, text=True, timeout=120)
-assert (run.returncode, run.stderr) == (1, ""), run
+
+
+def screen(allowed, *options):
+    requests.clear()
+    run = subprocess.run(
+        [os.environ["PROGRAM"], "--rules", demo / "rules.json", "--class", "11", "--changes", "3",
+         f"--national-requests={allowed}", f"--international-requests={allowed}", *options, *NAMES],
+        env={**os.environ,
+             "NATIONAL_REGISTER_URL": f"http://127.0.0.1:{port}/national",
+             "INTERNATIONAL_REGISTER_URL": f"http://127.0.0.1:{port}/international"},
+        capture_output=True, text=True, timeout=120)
+    assert (run.returncode, run.stderr) == (1, ""), run
+    return re.split(r"^== .* ==\n", run.stdout, flags=re.M)[1:]
+
+
+sections = screen(ALLOWED)
 assert requests.count("national") == requests.count("international") == ALLOWED, requests
 
-sections = re.split(r"^== .* ==\n", run.stdout, flags=re.M)[1:]
 assert len(sections) == len(NAMES) + 2
 for name, section in zip(NAMES, sections):
     table, coverage = section.split("\n\n", 1)
@@ -65,3 +76,29 @@ for name, section in zip(NAMES, sections):
         assert numbers[0] == f"exact-{name}" and key_of(name) not in unchecked, section
     if name in VARIATIONS:
         assert f"near-{name}" in numbers or VARIATIONS[name] in unchecked, section
+
+# With --deep, each name's own patterns are worked out here, and held against the searches in the log.
+sections = screen(DEEP_ALLOWED, "--deep")
+logs = [re.findall(r"^(prefix|substring) +(\S+) +(\w+)", log, flags=re.M) for log in sections[-2:]]
+assert [len(log) for log in logs] == [requests.count("national"), requests.count("international")]
+assert all(len(log) <= DEEP_ALLOWED for log in logs), requests
+
+
+def is_checked(pattern, log):
+    runs = pattern.split("*")
+    return any(
+        outcome == "full" and (runs[0].startswith(text) if kind == "prefix" else any(text in run for run in runs))
+        for kind, text, outcome in log)
+
+
+for name, section in zip(NAMES, sections):
+    counts, *lines = section.split("Patterns checked at both registers: ")[1].splitlines()
+    unchecked = [pattern for line in lines if line.startswith("  ") for pattern in line.split()]
+    checked, total = map(int, re.findall(r"\d+", counts))
+    assert checked + len(set(unchecked)) == total, section
+
+    key = key_of(name)
+    for pattern in [f"*{key}*", *(f"{key[:at]}*{key[at + 1:]}" for at in range(len(key))), *unchecked]:
+        assert (pattern not in unchecked) == all(is_checked(pattern, log) for log in logs), (pattern, section)
+    if name in HIDDEN:
+        assert f"hidden-{name} " in section, section
