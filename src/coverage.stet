@@ -84,3 +84,20 @@ pub proof fn no_checked_mark_is_missed(held: searches.Mark, key: Str, attempts: 
     any attempt in attempts { attempt.marks().has(held) }
   }
 }
+
+// The same harm for a pattern: a register holds a mark that fits one that was called checked.
+pub proof fn no_fitting_mark_is_missed(
+  held: searches.Mark,
+  key: Str,
+  pattern: Pattern,
+  attempts: [Attempt],
+) {
+  require patterns.fits(key, pattern)
+  require every attempt in attempts {
+    if attempt.outcome is :full(marks) and attempt.search.covers(key) { marks.has(held) }
+  }
+
+  claim if status(pattern, attempts) is :checked {
+    any attempt in attempts { attempt.marks().has(held) }
+  }
+}

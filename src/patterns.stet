@@ -25,6 +25,16 @@ pub fn Pattern.runs(self) -> List<Text> {
   }
 }
 
+// Whether a mark with this key fits the pattern.
+pub spec fn fits(key: Str, pattern: Pattern) -> Bool {
+  match pattern {
+    :exactly(whole) => key == whole
+    :anywhere(run) => key.contains(run)
+    :around(start, end) =>
+      key.size >= start.size + end.size and key.starts_with(start) and key.ends_with(end)
+  }
+}
+
 // Returns whether this search is bound to find every mark that fits the pattern.
 pub fn Pattern.is_covered_by(self, search: Search) -> Bool {
   match self {
@@ -36,6 +46,9 @@ pub fn Pattern.is_covered_by(self, search: Search) -> Bool {
 }
 
 pub fn exact(variations: [Variation]) -> List<Pattern> {
+  claim result.size == variations.size
+  claim every at, variation in variations { result[at] == :exactly(variation.key) }
+
   variations.map(variation => Pattern.exactly(variation.key))
 }
 
@@ -44,6 +57,10 @@ const shortest_with_wildcard = 3
 
 // Returns the patterns that --deep adds for a name, each once, in the order of the report.
 pub fn deep(candidate: Candidate, variations: [Variation]) -> List<Pattern> {
+  // A pattern that was left out would go unsearched with no gap to show for it.
+  claim every variation in variations { result.has(:anywhere(variation.key)) }
+  claim every word in candidate.key_words { result.has(:anywhere(word)) }
+
   runs = Set.of(variations.map(variation => variation.key) + candidate.key_words)
   var found: List<Pattern> = runs.map(run => Pattern.anywhere(run))
   letters = candidate.letters

@@ -73,6 +73,9 @@ const with_variation = 65
 
 // Only a name with the same key scores 100.
 pub fn score(candidate: Candidate, lookup: Lookup, mark: Wording) -> Percent {
+  claim if any word in candidate.key_words { mark.words.has(word) } { result >= 70 }
+  claim if has_same_words(candidate, mark) { result >= 90 }
+
   if candidate.key == mark.key { return 100 }
   size = candidate.letters.size
   whole = likeness(
@@ -85,13 +88,20 @@ pub fn score(candidate: Candidate, lookup: Lookup, mark: Wording) -> Percent {
   if best < with_variation and lookup.is_in(mark.key) { with_variation } else { best }
 }
 
+spec fn has_same_words(candidate: Candidate, mark: Wording) -> Bool {
+  candidate.uncommon_words.size > 0 and every word: Text {
+    candidate.uncommon_words.has(word)
+      == (mark.words.has(word) and not candidate.common_words.has(word))
+  }
+}
+
 // What a mark scores for the words that it shares with the name, wherever they come.
 fn shared_words(candidate: Candidate, mark: Wording) -> Int {
   own = candidate.uncommon_words
-  has_same_words = not own.is_empty()
+  is_same = not own.is_empty()
     and own.all(word => mark.words.has(word))
     and mark.words.all(word => own.has(word) or candidate.common_words.has(word))
-  if has_same_words { return 90 }
+  if is_same { return 90 }
   if candidate.key_words.any(word => mark.words.has(word)) { 70 } else { 0 }
 }
 

@@ -35,6 +35,12 @@ pub fn run(
     }
   }
 
+  // A pattern gets a request only when the variations have no use for it.
+  claim every at, attempt in result.attempts {
+    planned = planner.next_search(variations, result.attempts[..at], max_requests - at)
+    planned is none or planned == attempt.search
+  }
+
   var attempts = List<Attempt>(), failures = 0, pause = 0s
   var ending = Ending.finished
   while next_search(variations, deep, attempts, max_requests - attempts.size) is some(search) {
