@@ -60,15 +60,20 @@ pub fn deep(candidate: Candidate, variations: [Variation]) -> List<Pattern> {
   // A pattern that was left out would go unsearched with no gap to show for it.
   claim every variation in variations { result.has(:anywhere(variation.key)) }
   claim every word in candidate.key_words { result.has(:anywhere(word)) }
+  claim if candidate.letters.size >= 3 {
+    every at in 0..candidate.letters.size { result.has(with_wildcard(candidate.letters, at)) }
+  }
 
   runs = Set.of(variations.map(variation => variation.key) + candidate.key_words)
   var found: List<Pattern> = runs.map(run => Pattern.anywhere(run))
   letters = candidate.letters
   if letters.size >= shortest_with_wildcard {
-    for at in 0..letters.size {
-      found.push(:around(Text.from_chars(letters[..at]), Text.from_chars(letters[at + 1..])))
-    }
+    for at in 0..letters.size { found.push(with_wildcard(letters, at)) }
   }
 
   found
+}
+
+fn with_wildcard(letters: [Char], at: Size) -> Pattern {
+  :around(Text.from_chars(letters[..at]), Text.from_chars(letters[at + 1..]))
 }

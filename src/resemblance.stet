@@ -33,6 +33,8 @@ pub type Lookup {
 }
 
 pub fn Lookup.of(variations: [Variation]) -> Lookup {
+  claim every variation in variations { holds(result.short, result.long, variation.key) }
+
   var short = Set<Text>(), long = Map<u32, List<Text>>()
   for variation in variations {
     if variation.key.char_count() >= shortest_contained {
@@ -46,8 +48,17 @@ pub fn Lookup.of(variations: [Variation]) -> Lookup {
   Lookup { short, long }
 }
 
+spec fn holds(short: Set<Text>, long: Map<u32, List<Text>>, key: Str) -> Bool {
+  if key.char_count() < 4 { return short.has(key) }
+  key.bytes.be32(0) is some(start) and long.get(start) is some(keys) and keys.has(key)
+}
+
 // Whether this key is a variation, or has a long one inside it.
 fn Lookup.is_in(self, key: Str) -> Bool {
+  claim every variation: Text {
+    if holds(@short, @long, variation) and has_variation(key, variation) { result }
+  }
+
   for at in 0..key.size {
     rest = key.bytes[at..]
     start = rest.be32(0) else break
@@ -55,6 +66,10 @@ fn Lookup.is_in(self, key: Str) -> Bool {
   }
 
   @short.has(key)
+}
+
+spec fn has_variation(key: Str, variation: Str) -> Bool {
+  key == variation or (variation.char_count() >= 4 and key.contains(variation))
 }
 
 // A change that the studio's rules allow costs a quarter of any other. So a variation scores 75 or
@@ -194,4 +209,18 @@ fn Cost.skip(edit self, source: Cost, step: u32) {
 fn Cost.pair(edit self, source: Cost, step: u32) {
   @least = min(@least, source.least + step)
   @paired = min(@paired, source.least + step)
+}
+
+// The harm to rule out is that a mark with one of the name's variations in it is found, and then
+// left off as not close.
+pub proof fn no_variation_is_overlooked(
+  candidate: Candidate,
+  variations: [Variation],
+  mark: Wording,
+) {
+  require any variation in variations { has_variation(mark.key, variation.key) }
+  claim if Lookup.of(variations) returns lookup
+      and score(candidate, lookup, mark) returns likeness {
+    likeness >= 65
+  }
 }
