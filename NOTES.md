@@ -37,8 +37,9 @@ None.
   failed waits until the others have had their turn. After them, variations with fewer changes weigh
   more.
 - With `--deep`, patterns get the requests that are left once no search could check another
-  variation, until none could check another pattern. All names' patterns weigh the same. The count
-  of failures in a row, and any wait, carry over from the variations' searches.
+  variation, until none could check another pattern. All names' patterns weigh the same, and a search
+  is chosen by how many it would check and how likely it is to return in full. The count of failures
+  in a row, and any wait, carry over from the variations' searches.
 - A pattern's reason, like a variation's, comes from the searches that would have checked it. If
   they were all passed over because a narrower one was capped, it's "not searched".
 - A common word is read as a name's words are, so "Co." is the word co, and "e-shop" is two words

@@ -28,31 +28,82 @@ The report begins like this, and ends with a log of every search:
 A CONFLICT is an exact live match in one of your classes. Case, accents, spaces and punctuation
 don't count as differences, and nor do styled letters and digits, so H₂O is H2O.
 
-Word order, and a variation inside a longer word, earn nothing for now. For Kwik Lite, KWIKLYTE ZONE
-is listed, but LITE KWIK and KWIKLYTEZONE are left off even when they're found.
+A mark that's found is listed if it resembles the name by 65% or more. These always do, though none
+of them makes a match exact:
+
+| At least | The mark | For Kwik Lite |
+|-|-|-|
+| 90% | has the same words, apart from order, repeats and common words, with at least one left | LITE KWIK |
+| 70% | has a *key word* of the name as a word: one of three characters or more that isn't common | KWIK PLUMBING |
+| 65% | is a variation, or has one of four characters or more inside it | ECOKWIKLYTEZONE |
 
 | Option | Default | Meaning |
 |-|-|-|
 | `--rules FILE` | required | The studio's rules |
 | `--class N` | required | A Nice class of the goods, from 1 to 45. Repeat it for more |
 | `--changes N` | 2 | The most rule changes in one variation. Each step up multiplies the variations |
+| `--deep` | off | Also look inside marks, word by word, and one letter away |
 | `--national-requests N`, `--international-requests N` | 20 | The most requests to send to that register, for all the names together |
 | `--top N` | 20 | How many marks to list for each name. The rest are counted, and a conflict is never cut |
 
 A name that's just a number from 1 to 45 is refused, since `--class 9 12` would otherwise screen "12"
 and leave class 12 out. To screen such a name, write `'#12'`.
 
-It exits with 0 if every variation was checked, and with 1 if some weren't, whatever marks it found.
-2 means a mistake in the options, rules or settings, and 3 that the report couldn't be written.
+It exits with 0 if every variation, and with `--deep` every pattern, was checked, and with 1 if some
+weren't, whatever marks it found. 2 means a mistake in the options, rules or settings, and 3 that the
+report couldn't be written.
 
 The two settings are refused if they're the same address, or differ only by a final slash. **Two
 different addresses for one register can't be detected,** and would pass for both registers.
+
+## Looking deeper
+
+Nordika has every variation checked, and no close mark. With `--deep`, it has two:
+
+    tmp/main --rules demo/rules.json --class 11 --deep Nordika
+
+    == Nordika, in class 11 ==
+    Score  Match  Goods  Status  Mark         Register  Number  Classes  Owner
+       90  90%    same   live    THE NORDIKA  national  N-1006  11       Fjord Lighting
+       85  85%    same   live    NORMIKA      national  N-1007  11       Normika AB
+
+    Variations checked at both registers: 14 of 14.
+    Patterns checked at both registers: 21 of 21.
+
+It looks for these patterns, in which a `*` stands for any letters and digits, or none. A mark earns
+nothing just for fitting one.
+
+1. Each variation, anywhere in a mark: `*nordyka*`.
+2. Each key word, anywhere: `*finch*` for Blue Finch.
+3. If the name has three characters or more, its spelling with each in turn replaced, from `*ordika`
+   to `nordik*`. These catch one letter changed, added or dropped.
+
+**It needs more requests:** here five at each register, in place of one. Each register first gets the
+same searches as without `--deep`, and the patterns get only what's left of its allowance, so raise
+that for several names. Add `--national-requests 4`, and NORMIKA is missed, the exit code is 1, and the
+section ends:
+
+    Patterns checked at both registers: 19 of 21.
+    Not checked (national: not searched):
+      no*dika nor*ika
+
+A pattern is checked when, at each register, one search that's bound to find every mark that fits it
+returned in full. That's a substring within one of its runs of letters, or a prefix of what precedes
+its first `*`. A short name's patterns take wide searches, which are often capped. If the log doesn't
+say that the searches were stopped, more requests won't help, even for a pattern that's "not searched".
+
+**`--deep` doesn't seek a varied key word, two letters swapped, or a changed letter in a variation.**
+So FYNCH LIGHTING can be missed for Blue Finch, and NODRIKA and NORMYKA for Nordika, even when every
+pattern is checked.
 
 ## The studio's rules
 
 [demo/rules.json](demo/rules.json) is a set to start from. In `sounds` and `spellings`, any spelling
 in an `alike` list can stand for any other, anywhere in a name unless `at` is `start` or `end`.
 Classes that share a group in `related_classes` are related goods.
+
+`common_words`, as in `["the", "and"]`, lists the words that don't tell names apart. They ignore case,
+accents and styles, and each entry has to be exactly one word.
 
 A spelling can also be one symbol or punctuation mark, as in `["&", "and"]` or `["$", "s"]`. Wherever
 a name has that symbol, the rule's other spellings can stand for it, so Ca$h finds CASH. A symbol is at
@@ -73,7 +124,7 @@ and `owner` is optional. A 400 or 422 means that the register won't run that sea
     ]}
 
 If a mark is malformed, the others are kept, but the answer counts as capped whatever its total, so
-it checks no variation. The log then says, for example, `capped: 1 of 2, 1 unreadable`.
+it checks no variation or pattern. The log then says, for example, `capped: 1 of 2, 1 unreadable`.
 
 ## What's proved, and what's only tested
 
@@ -84,11 +135,13 @@ that finish: nothing proves that the command can't panic or run out of memory.
 |-|-|
 | A search is full just when its answer was a 200 that could be read, with as many marks as its total, none twice and none malformed. Every well-formed mark in its list is kept, whatever is beside it. | Which URL a search goes to, and which JSON counts as readable or as a well-formed mark. |
 | A name's unchecked variations are exactly those that, at either register, no full search covered. Its own spelling is always one of its variations, and none is empty. | Making the other variations, which is tested against a slow model. |
+| A name's unchecked patterns are exactly those that, at either register, no full search covered. If one is called checked at an honest register, every mark there that fits it was in an answer. With `--deep`, there's a pattern for each variation, each key word and, in a name of three characters or more, each character. | Picking out the key words, putting the `*` in its place, and that the patterns are in order, each once, with no others. |
+| Whenever the planner has a search for the variations, that's the one that's made, so patterns get only the requests that are left. | That a run with `--deep` therefore begins with the same searches and loses nothing, which is tested by running both. |
 | Every mark in a full or capped answer is compared with every name, even if the register failed afterward. None is made up, or put down to the wrong register. | Reducing a name to its letters and digits. |
-| Each registration that resembles a name by 65 or more is listed under it or counted as not shown, once, and no other is. | Measuring resemblance. Its edit distance is tested against a slow model. |
+| Each registration that resembles a name by 65 or more is listed under it or counted as not shown, once, and no other is. A mark gets at least 90 for the same words, 70 for a key word and 65 for a variation, as above. | Splitting names into words and telling which are common, that no other mark gets those figures, and the rest of measuring resemblance. Its edit distance is tested against a slow model. |
 | An exact match that shares a class, and has none of the seven dead statuses, is marked CONFLICT, and nothing else is. Conflicts come first and are never cut. The rest go by score, and are cut just to fit `--top`. | The scores, the order of ties, and which version is listed when a registration that's no conflict changed between answers. |
-| Each name on the command line has a section, made from both registers' answers. It has a row for each listed mark, with its name, status, register and number, the count of those not shown, and each unchecked variation. | The proof has the table's cells, and not how they're laid out. The other columns, the WARNING, the reasons printed for gaps and the search log are only tested. |
-| That report is all that goes to standard output, and the exit code is 0 if it has no unchecked variation and 1 if it has. If it can't be written, the code is 3. A name, rules file or address that's refused gives 2, and a name that's just a number from 1 to 45 is always refused. | Reading the options, the rules file and the registers' addresses, and what else is refused, such as one address for both. |
+| Each name on the command line has a section, made from both registers' answers. It has a row for each listed mark, with its name, status, register and number, the count of those not shown, and each unchecked variation and pattern. | The proof has the table's cells, and not how they're laid out. The other columns, the WARNING, the reasons printed for gaps and the search log are only tested. |
+| That report is all that goes to standard output, and the exit code is 0 if it has no unchecked variation or pattern, and 1 if it has. If it can't be written, the code is 3. A name, rules file or address that's refused gives 2, and a name that's just a number from 1 to 45 is always refused. | Reading the options, the rules file and the registers' addresses, and what else is refused, such as one address for both. |
 | A register is sent no more requests than its own option allows, counting those that failed. None is retried by the HTTP client, follows a redirect or leaves its connection open. | That the client then puts each request on the wire just once. test/allowance.py counts them at registers that hang up and redirect. |
 | The Retry-After of a response that turns a search down is handed to the code that paces the requests. | How long a wait it comes to, and then waiting or leaving the register alone. |
 

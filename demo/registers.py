@@ -24,6 +24,8 @@ SAMPLE = {
         mark("N-1003", "KWIKLITE", "Old Match Co", [34], "expired"),
         mark("N-1004", "Backlite", "Stagecraft", [9]),
         mark("N-1005", "Loomo", "Loomo Textiles", [24]),
+        mark("N-1006", "THE NORDIKA", "Fjord Lighting", [11]),
+        mark("N-1007", "NORMIKA", "Normika AB", [11]),
     ],
     "international": [
         mark("W-77", "Kwiklyte Pro", "Nordlys AS", [9], "pending"),

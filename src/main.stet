@@ -1,4 +1,4 @@
-// tooclose --rules FILE --class N... NAME...
+// tooclose --rules FILE --class N... [--deep] NAME...
 //
 // Screens proposed brand names against two trademark registers, and prints a shortlist for a
 // lawyer. NATIONAL_REGISTER_URL and INTERNATIONAL_REGISTER_URL say where the registers are.

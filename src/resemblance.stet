@@ -80,7 +80,7 @@ const edit_cost = 4
 // What a mark loses for having other words beside those that resemble the name.
 const other_words_penalty = 10
 
-// A shorter name turns up inside other words by chance.
+// A shorter name or variation turns up inside other words by chance.
 const shortest_contained = 4
 
 // The least that a mark scores if it has one of the name's variations in it.
