@@ -23,7 +23,7 @@ pub fn Wording.of(name: Str) -> Wording {
     word_edges.push(letters.size)
   }
 
-  Wording { key: names.key(name), words, letters, word_edges }
+  Wording { key: words.join(""), words, letters, word_edges }
 }
 
 // A name's variations, prepared once for looking for them in every mark.
