@@ -28,7 +28,7 @@ The report begins like this, and ends with a log of every search:
 A CONFLICT is an exact live match in one of your classes. Case, accents, spaces and punctuation
 don't count as differences, and nor do styled letters and digits, so H₂O is H2O.
 
-A mark that's found is listed if it resembles the name by 65% or more. These always do, though none
+A mark that's found is close if it resembles the name by 65% or more. These always do, though none
 of them makes a match exact:
 
 | At least | The mark | For Kwik Lite |
