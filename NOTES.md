@@ -1,19 +1,23 @@
 # Notes
 
 ## Open questions
-None.
+- **Should `--client` leave out the client's own CONFLICT?** Its ticket leaves the client's marks off
+  the shortlist, but SPEC.md and rule 3 say that an exact live match in the same kind of goods always
+  ranks first, and the ticket doesn't mention them. So such a mark is still listed, and isn't counted
+  as left out. Like the client's other marks, it takes up none of `--top`.
 
 ## Rules that must always hold
 1. A variation counts as checked only when a search that covers it returned in full, and it has to
    be so at both registers. An answer with a mark that couldn't be read never checks a variation.
 2. Every variation that wasn't checked is in the report, so silence never passes for a clear name.
 3. An exact live match in the same kind of goods always ranks first, and is never cut from the
-   shortlist.
-4. The same registration appears once for each candidate name, however many searches found it.
+   shortlist, even if it's the client's.
+4. Under each name, every close registration is listed or counted, just once, however many searches
+   found it.
 5. A register never gets more requests than the studio allowed, counting those that failed.
 6. A close mark in an answer that could be read is never lost, even if its search was capped, a
    mark beside it was malformed or the register failed afterward. It's listed, or counted among
-   those that `--top` cut.
+   those that `--top` cut or as the client's own.
 7. A pattern counts as checked only when, at each register, one search that's bound to find every
    mark that fits it returned in full. So every close mark that fits it, at either honest register,
    is listed or counted. Every other pattern is in the report, and gives exit 1.
@@ -21,9 +25,12 @@ None.
    never loses a checked variation or a close mark, and rule 5 covers all the searches together.
 9. The resemblance that a mark gets for its words, or for having a variation inside it, never lowers
    its score, and never makes it exact or a conflict.
+10. Another owner's mark is never left out as the client's, and nor is one with no owner.
+11. `--client` changes no search, no score, nothing checked or unchecked, and no exit code.
 
 ## Other rules
-- A name is refused if it isn't UTF-8 or has a U+FFFD, since one of its letters has been lost.
+- A name or a `--client` is refused if it isn't UTF-8 or has a U+FFFD, since one of its letters has
+  been lost. A mark whose owner has a U+FFFD is never the client's, since it could be another's.
 - Leading zeros don't keep a name from looking like a class, so 012 is refused as 12 is.
 - In comparing the two addresses, a slash just before a query counts as a final one. Nothing else is
   overlooked, not even a host's case or a default port.
@@ -66,7 +73,8 @@ None.
 - The same kind of goods means a shared Nice class, and their wording isn't compared. So an exact
   live match with no classes is no conflict, and `--top` can cut it.
 - A mark that both registers hold is two registrations.
-- If a registration differs between two answers, the version that ranks higher is listed.
+- If a registration differs between two answers, the version that ranks higher is listed, or in a tie
+  the one that was found first. That version's owner says whether it's the client's.
 - A request may take 30 seconds, and its answer 16 MiB. Redirects aren't followed.
 - An answer fails as a whole if it isn't JSON in UTF-8, even by one byte in one mark, or if its total
   or its list can't be read. One with a malformed mark is no failure, and isn't tried again, though
