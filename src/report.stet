@@ -40,26 +40,29 @@ fn name_section(finding: Finding) -> Text {
 
 fn shortlist_table(list: Shortlist) -> Text {
   // Below the column titles, each entry has a row, in order. What was cut is counted after them.
-  claim (list.entries.is_empty() and list.left_out == 0)
+  claim (list.entries.is_empty() and list.not_shown == 0)
     or any unicode.format_table(rows, _) returned table {
       rows.size == 1 + list.entries.size
         and (every at, entry in list.entries { is_row_of(rows[1 + at], entry) })
         and result.starts_with(table)
     }
 
-  claim if list.left_out > 0 {
-    result.contains("Not shown: {list.left_out.with_noun("more close mark", "more close marks")}.")
+  claim if list.not_shown > 0 {
+    result.contains("Not shown: {list.not_shown.with_noun("more close mark", "more close marks")}.")
   }
 
-  if list.entries.is_empty() and list.left_out == 0 { return "The searches found no close mark.\n" }
+  if list.entries.is_empty() and list.not_shown == 0 {
+    return "The searches found no close mark.\n"
+  }
+
   var rows: List<List<Text>> = [
     ["Score", "Match", "Goods", "Status", "Mark", "Register", "Number", "Classes", "Owner"],
   ]
   rows.append(list.entries.map(entry => shortlist_row(entry)))
 
   var text = unicode.format_table(rows, [:right])
-  if list.left_out > 0 {
-    more = list.left_out.with_noun("more close mark", "more close marks")
+  if list.not_shown > 0 {
+    more = list.not_shown.with_noun("more close mark", "more close marks")
     text.add("Not shown: {more}. Raise --top for the rest.\n")
   }
 

@@ -147,8 +147,8 @@ fn assess(candidate: Candidate, lookup: Lookup, sighting: Sighting, rules: Rules
   Entry { sighting, resemblance: likeness, goods, score, is_conflict }
 }
 
-// `left_out` counts the close registrations that didn't fit.
-pub data Shortlist { entries: List<Entry>, left_out: Size }
+// `not_shown` counts the close registrations that didn't fit.
+pub data Shortlist { entries: List<Entry>, not_shown: Size }
 
 // Returns the `top` closest registrations, or all of the conflicts if there are more of those.
 pub fn rank(
@@ -171,7 +171,7 @@ pub fn rank(
   }
 
   // `top` cuts only what doesn't fit, and only conflicts are listed beyond it.
-  claim result.left_out == 0 or result.entries.size >= top
+  claim result.not_shown == 0 or result.entries.size >= top
   claim result.entries.size <= top or every entry in result.entries { entry.is_conflict }
 
   close = assess_all(candidate, lookup, seen, rules)
@@ -201,7 +201,8 @@ spec fn is_ranking(
 
 // Whether the list shows the first of these entries, and counts the rest.
 spec fn is_start_of(list: Shortlist, entries: [Entry]) -> Bool {
-  list.entries.size + list.left_out == entries.size and list.entries == entries[..list.entries.size]
+  list.entries.size + list.not_shown == entries.size
+    and list.entries == entries[..list.entries.size]
 }
 
 spec fn is_best_first(entries: [Entry]) -> Bool {
@@ -311,9 +312,9 @@ fn first_of_each_registration(ranked: [Entry]) -> List<Entry> {
 
 fn cut(take entries: List<Entry>, top: Size) -> Shortlist {
   proved require conflicts_come_first(entries)
-  claim result.entries.size + result.left_out == (old entries).size
+  claim result.entries.size + result.not_shown == (old entries).size
   claim result.entries == (old entries)[..result.entries.size]
-  claim result.left_out == 0 or result.entries.size >= top
+  claim result.not_shown == 0 or result.entries.size >= top
   claim result.entries.size <= top or every entry in result.entries { entry.is_conflict }
   claim every entry in old entries {
     if entry.is_conflict { result.entries.has(entry) }
@@ -321,7 +322,7 @@ fn cut(take entries: List<Entry>, top: Size) -> Shortlist {
 
   count = entries.size
   entries.truncate(max(top, entries.find_where(entry => not entry.is_conflict) else count))
-  Shortlist { left_out: count - entries.size, entries }
+  Shortlist { not_shown: count - entries.size, entries }
 }
 
 // The harm to rule out is that a register answers with a live mark of this very name, for these

@@ -63,7 +63,7 @@ test "the limit cuts close marks and counts them, but never cuts a conflict" {
   marks = [mark("3", "Kwiklyte"), mark("2", "Kwiklite"), mark("1", "Kwiklite"), mark("4", "Kwik")]
   expect scores(marks, each(0, 1, 2)) == "1:100 2:100"
   expect scores(marks, 3) == "1:100 2:100 3:96"
-  expect ranked(seen_at(:national, marks[..] + marks), 3).left_out == 1
+  expect ranked(seen_at(:national, marks[..] + marks), 3).not_shown == 1
 }
 
 test "the marks of a capped search are kept" {
@@ -86,7 +86,7 @@ test "a mark that resembles the name by 65 is listed or counted, and one by 64 i
   expect resemblance.score(name, lookup(name), Wording.of(close.name)) == 65
   expect resemblance.score(name, lookup(name), Wording.of(distant.name)) == 64
   expect scores([distant, close]) == "close:65"
-  expect ranked(seen_at(:national, [distant, close]), 0).left_out == 1
+  expect ranked(seen_at(:national, [distant, close]), 0).not_shown == 1
 }
 
 test "it's the resemblance that makes a mark close, however low its score" {
@@ -97,7 +97,7 @@ test "a variation of the name is always close" (word: Word) {
   name = candidate(spell(word))
   marks = name.variations(6).map(variation => mark(variation.key, variation.key, [25], "dead"))
   list = rank(name, lookup(name), seen_at(:national, marks), studio_rules(), 2)
-  expect list.entries.size + list.left_out == marks.size
+  expect list.entries.size + list.not_shown == marks.size
 }
 
 test "ties go by register, and then by number as text" {
