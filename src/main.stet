@@ -1,4 +1,4 @@
-// tooclose --rules FILE --class N... [--deep] NAME...
+// tooclose --rules FILE --class N... [--client OWNER]... [--deep] NAME...
 //
 // Screens proposed brand names against two trademark registers, and prints a shortlist for a
 // lawyer. NATIONAL_REGISTER_URL and INTERNATIONAL_REGISTER_URL say where the registers are.
@@ -10,6 +10,7 @@ import system
 import tasks
 import web
 import ./coverage
+import ./owners { Owner }
 import ./patterns { Pattern }
 import ./register { Connection }
 import ./report { Finding }
@@ -25,6 +26,7 @@ data Options {
   names: List<Text>,
   rules: cli.File,                    // the studio's sound and spelling rules
   classes: List<Class>,               // a Nice class of the goods; repeat it for more
+  client: List<Text>,                 // leave out this owner's marks; repeat it for more
   changes: Size = 2,                  // the most rule changes in one variation
   deep: Bool,                         // also look inside marks, by word and one letter away
   national_requests: Size = 20,       // the most requests to send to that register
@@ -34,11 +36,14 @@ data Options {
   where not names.is_empty(), "at least one NAME is needed",
     not classes.is_empty(), "at least one --class is needed"
 
-Options is cli.Cli { names as "NAME", classes as "--class N" }
+Options is cli.Cli {
+  names as "NAME", classes as "--class N", client as "--client OWNER"
+}
 
 // All that a run needs. It's checked before any request is spent.
 type Job {
   candidates: List<Candidate>,
+  client: List<Owner>,
   rules: Rules,
   national: Connection,
   international: Connection,
@@ -53,6 +58,7 @@ fn prepare(options: Options) -> Job {
   }
 
   claim if any name in options.names { name.parse_digits(10) is some(1..=45) } { fails }
+  claim if succeeds { result.client.map(owner => owner.name) == options.client }
 
   // In `--class 9 12`, the 12 is read as a name.
   if options.names.first_where(name => looks_like_class(name)) is some(name) {
@@ -71,8 +77,12 @@ fn prepare(options: Options) -> Job {
     }
   })
 
+  client = options.client.map(name => {
+    Owner.of(name) catch e { fail BadInput { message: "--client \"{name}\" {e.message}" } }
+  })
+
   (national, international) = connect() catch e { fail BadInput { message: "{e}" } }
-  Job { candidates, rules: studio_rules, national, international }
+  Job { candidates, client, rules: studio_rules, national, international }
 }
 
 fn looks_like_class(name: Str) -> Bool {

@@ -679,3 +679,20 @@ test "a search for one name's pattern counts for another name, and its marks are
     expect searches.count(line => line.ends_with("1 mark")) == 1
   })
 }
+
+// ## --client
+
+test "an owner with no letter or digit is refused, before the addresses are looked at" {
+  (options, message) = each(
+    ("--client 'Aurora SpA'", "NATIONAL_REGISTER_URL"),
+    ("--deep --client 'Ørsted A/S' --client 12", "NATIONAL_REGISTER_URL"),
+    ("--client ''", "--client"),
+    ("--client 'Aurora SpA' --client '& .'", "--client"),
+  )
+  expect_refusal("--class 11 {options} 'Lumora Home'", `{}`, message)
+}
+
+test "so is an owner that has lost a letter" {
+  owner = each("Caf\u{fffd} SpA", system.decode_file_name(concat(["Caf", [0xe9], " SpA"])))
+  expect_refusal("--class 11 --client '{owner}' Lumo", `{}`, each("--client", "UTF-8"))
+}

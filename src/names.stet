@@ -1,5 +1,6 @@
 // How names are compared. Case, accents, styles, spaces and punctuation don't tell two names apart,
 // so everything else works on a name's key, which leaves them out.
+import system
 import text_search
 import unicode
 
@@ -10,6 +11,10 @@ pub fn words(name: Str) -> List<Text> {
 
 // Returns the form in which a name is searched for and compared: "Café Noir™" is "cafenoir".
 pub fn key(name: Str) -> Text { words(name).join("") }
+
+// A byte that isn't UTF-8, or the � that another program left in its place, stands for a letter
+// that we can't know. The key would leave it out, and so be that of a different name.
+pub fn is_damaged(name: Str) -> Bool { system.has_escapes(name) or name.contains("\u{fffd}") }
 
 // Returns each symbol and punctuation mark in a name, with how many of the key's letters precede
 // it.

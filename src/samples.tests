@@ -1,4 +1,5 @@
 // Values that the tests of several modules use.
+import ./owners { Owner }
 import ./resemblance { Lookup }
 import ./rules { Class, Rules }
 import ./searches { Mark, Search }
@@ -32,6 +33,14 @@ pub fn substring(text: Str) -> Search { Search { kind: :substring, text } }
 
 pub fn mark(number: Str, name: Str, classes: [Int] = [11], status: Str = "live") -> Mark {
   Mark { number, name, owner: "Acme", status, classes: copy classes }
+}
+
+pub fn owned(number: Str, name: Str, take owner: Text?) -> Mark {
+  Mark { ..mark(number, name), owner }
+}
+
+pub fn client(companies: [Str]) -> List<Owner> {
+  companies.map(name => Owner.of(name) catch _ { panic("a sample has letters") })
 }
 
 // ## Names with symbols

@@ -1,5 +1,4 @@
 // A candidate name, and the other ways to spell it that the studio's rules allow.
-import system
 import ./names
 import ./rules { Class, Rules, Swap, Symbol }
 
@@ -17,11 +16,7 @@ pub type Candidate {
   pub readonly key_words: List<Text>,       // those of them that are long enough
 } where key != ""
   claim @key == names.key(@name)
-  claim not is_damaged(@name)
-
-// A byte that isn't UTF-8, or the � that another program left in its place, stands for a letter
-// that we can't know. The key would leave it out, and so a different name would be screened.
-fn is_damaged(name: Str) -> Bool { system.has_escapes(name) or name.contains("\u{fffd}") }
+  claim not names.is_damaged(@name)
 
 pub table BadName | message: Str {
   damaged         | "has a character that couldn't be read, so give it again as UTF-8"
@@ -29,10 +24,10 @@ pub table BadName | message: Str {
 }
 
 pub fn Candidate.of(name: Str, classes: [Class], rules: Rules) -> Candidate {
-  claim fails == (is_damaged(name) or names.key(name) == "")
+  claim fails == (names.is_damaged(name) or names.key(name) == "")
   claim if succeeds { result.name == name and result.classes == classes }
 
-  if is_damaged(name) { fail BadName.damaged }
+  if names.is_damaged(name) { fail BadName.damaged }
   key = names.key(name)
   if key == "" { fail BadName.blank }
   common_words = rules.common_keys()

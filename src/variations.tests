@@ -1,3 +1,4 @@
+import system
 import ./samples {
   Phrase, Word, candidate, changes_at, letters_of, spell, studio_rules, symbol_candidate, write,
 }
