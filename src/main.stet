@@ -123,7 +123,7 @@ fn screen(job: Job, options: Options) -> (Text, Bool) {
       and survey.run(:international) returned international
       and findings.size == job.candidates.size
       and every at, candidate in job.candidates {
-        is_finding_for(findings[at], candidate, surveys, job.rules, options)
+        is_finding_for(findings[at], candidate, surveys, job, options)
       }
   }
 
@@ -162,6 +162,7 @@ fn screen(job: Job, options: Options) -> (Text, Bool) {
         seen,
         job.rules,
         options.top,
+        job.client,
       ),
       variation_count: variations_by_name[at].size,
       gaps: coverage.gaps(patterns.exact(variations_by_name[at]), surveys),
@@ -182,14 +183,14 @@ spec fn is_finding_for(
   finding: Finding,
   candidate: Candidate,
   surveys: [Survey],
-  studio_rules: Rules,
+  job: Job,
   options: Options,
 ) -> Bool {
   wanted = candidate.variations(options.changes)
   seen = shortlist.sightings(surveys)
   finding.candidate == candidate
     and finding.shortlist
-      == shortlist.rank(candidate, Lookup.of(wanted), seen, studio_rules, options.top)
+      == shortlist.rank(candidate, Lookup.of(wanted), seen, job.rules, options.top, job.client)
     and finding.variation_count == wanted.size
     and finding.gaps == coverage.gaps(patterns.exact(wanted), surveys)
     and if options.deep {

@@ -4,7 +4,7 @@ import server/scenarios {
   CommandResult, FakeResponse, PeerRequest, Peers, checkpoint, peer_address, run_command, set_peer,
   write_file,
 }
-import ./samples { Word, mark, rules_text, spell }
+import ./samples { Word, mark, owned, rules_text, spell }
 import ./searches { Mark }
 
 with scenarios
@@ -695,4 +695,99 @@ test "an owner with no letter or digit is refused, before the addresses are look
 test "so is an owner that has lost a letter" {
   owner = each("Caf\u{fffd} SpA", system.decode_file_name(concat(["Caf", [0xe9], " SpA"])))
   expect_refusal("--class 11 --client '{owner}' Lumo", `{}`, each("--client", "UTF-8"))
+}
+
+fn aurora_registers() -> Registers {
+  Registers {
+    national: [
+      owned("N1", "LUMORA HOMES", "Aurora SpA"),
+      owned("N2", "LUMORA", "AURORA S.p.A."),
+      owned("N3", "LUMORA HOUSE", "Aurora SpA Holdings"),
+      owned("N4", "LUMORA PRO", none),
+      owned("N5", "HOMESTEAD PAINTS", "Aurora SpA"),
+      owned("N6", "NORDIKAS", "Fjord AS"),
+    ],
+    international: [owned("W1", "LUMORA", "Auróra Licht GmbH")],
+    cap: 100,
+  }
+}
+
+fn screen_for_aurora(options: Str) -> CommandResult {
+  write_file("rules.json", `{}`)
+  allowances = "--national-requests 50 --international-requests 50"
+  run = run_screen("--deep {allowances} {options} 'Lumora Home' Nordika")
+  expect run.exit_code == 0
+  run
+}
+
+// Returns the lines of a name's shortlist, with just the number and the match for each row.
+fn shortlist_of(name: Str, run: CommandResult) -> List<Text> {
+  lines = section_of(name, run).cut_text("\n\n").0.lines()[1..]
+  lines.filter(line => not line.starts_with("Score")).map(line => {
+    after_register = line.cut_text("national ").1 else return "{line}"
+    "{after_register.words().list()[0]} {line.words().list()[1]}"
+  })
+}
+
+test "the client's close marks are left out and counted" with Peers = aurora_registers() {
+  with_registers(() => {
+    run = screen_for_aurora("--client 'Aurora SpA'")
+    expect shortlist_of("Lumora Home", run)
+      == ["N3 81%", "W1 80%", "N4 70%", "Left out as the client's own: 2 close marks."]
+    expect shortlist_of("Nordika", run) == ["N6 87%"]
+  })
+}
+
+test "they take up none of --top, and aren't among those not shown"
+    with Peers = aurora_registers() {
+  with_registers(() => {
+    expect shortlist_of("Lumora Home", screen_for_aurora("--client 'Aurora SpA' --top 1")) == [
+      "N3 81%",
+      "Not shown: 2 more close marks. Raise --top for the rest.",
+      "Left out as the client's own: 2 close marks.",
+    ]
+    expect shortlist_of("Lumora Home", screen_for_aurora("--client 'Aurora SpA' --top 0")) == [
+      "Not shown: 3 more close marks. Raise --top for the rest.",
+      "Left out as the client's own: 2 close marks.",
+    ]
+  })
+}
+
+test "a client can have several companies, and own all that's close"
+    with Peers = aurora_registers() {
+  with_registers(() => {
+    run = screen_for_aurora(
+      "--client 'aurora spa' --client 'AURORA LICHT GMBH' --client 'Fjord AS' --client 'Aurora S.p.A.'"
+    )
+    expect shortlist_of("Lumora Home", run)
+      == ["N3 81%", "N4 70%", "Left out as the client's own: 3 close marks."]
+    expect run.stdout.contains("""
+      == Nordika, in class 11 ==
+      Left out as the client's own: 1 close mark.
+
+      Variations checked at both registers: 1 of 1.
+      Patterns checked at both registers: 8 of 8.
+
+      == Searches
+      """)
+  })
+}
+
+test "part of an owner's name takes no mark" with Peers = aurora_registers() {
+  with_registers(() => {
+    run = screen_for_aurora("--client Aurora")
+    expect run == screen_for_aurora("")
+    expect shortlist_of("Lumora Home", run).map(row => "{row[..2]}")
+      == ["N1", "N3", "N2", "W1", "N4"]
+  })
+}
+
+test "without --deep too, all but the client's conflict is left out"
+    with Peers = aurora_registers() {
+  with_registers(() => {
+    Peers.national[3].owner = "Rival, Inc."
+    run = run_screen("--client 'Aurora SpA' --client 'Rival, Inc.' --top 2 Lumora")
+    expect shortlist_of("Lumora", run)
+      == ["N2 CONFLICT", "W1 CONFLICT", "N3 90%", "Left out as the client's own: 2 close marks."]
+  })
 }

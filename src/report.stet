@@ -51,8 +51,18 @@ fn shortlist_table(list: Shortlist) -> Text {
     result.contains("Not shown: {list.not_shown.with_noun("more close mark", "more close marks")}.")
   }
 
+  claim if list.clients_own > 0 {
+    result.ends_with(
+      "Left out as the client's own: {list.clients_own.with_noun("close mark", "close marks")}.\n"
+    )
+  }
+
   if list.entries.is_empty() and list.not_shown == 0 {
-    return "The searches found no close mark.\n"
+    return if list.clients_own == 0 {
+      "The searches found no close mark.\n"
+    } else {
+      own_line(list)
+    }
   }
 
   var rows: List<List<Text>> = [
@@ -66,7 +76,12 @@ fn shortlist_table(list: Shortlist) -> Text {
     text.add("Not shown: {more}. Raise --top for the rest.\n")
   }
 
+  if list.clients_own > 0 { text.add(own_line(list)) }
   text
+}
+
+fn own_line(list: Shortlist) -> Text {
+  "Left out as the client's own: {list.clients_own.with_noun("close mark", "close marks")}.\n"
 }
 
 spec fn is_row_of(row: [Text], entry: Entry) -> Bool {

@@ -10,7 +10,7 @@ fn finding(marks: [Mark], take gaps: List<Gap> = [], top: Size = 2) -> Finding {
 
   Finding {
     candidate: name,
-    shortlist: shortlist.rank(name, lookup(name), seen, studio_rules(), top),
+    shortlist: shortlist.rank(name, lookup(name), seen, studio_rules(), top, []),
     variation_count: 500,
     gaps,
   }

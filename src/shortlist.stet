@@ -1,5 +1,6 @@
 // Ranks the marks that were found against one candidate, by resemblance and related goods.
 import ./names
+import ./owners { Owner }
 import ./resemblance { Lookup, Percent, Wording }
 import ./rules { Rules }
 import ./searches { Mark, Register, Survey }
@@ -147,16 +148,21 @@ fn assess(candidate: Candidate, lookup: Lookup, sighting: Sighting, rules: Rules
   Entry { sighting, resemblance: likeness, goods, score, is_conflict }
 }
 
-// `not_shown` counts the close registrations that didn't fit.
-pub data Shortlist { entries: List<Entry>, not_shown: Size }
+pub data Shortlist {
+  entries: List<Entry>,
+  not_shown: Size,    // how many close registrations didn't fit
+  clients_own: Size,  // how many were left out as the client's
+}
 
-// Returns the `top` closest registrations, or all of the conflicts if there are more of those.
+// Returns the `top` closest registrations that aren't the client's, or all of their conflicts if
+// there are more of those. The client's conflicts are listed as well, and take up none of `top`.
 pub fn rank(
   candidate: Candidate,
   lookup: Lookup,
   seen: [Sighting],
   rules: Rules,
   top: Size,
+  client: [Owner],
 ) -> Shortlist {
   claim has_no_repeats(result.entries)
   claim conflicts_come_first(result.entries)
@@ -165,21 +171,39 @@ pub fn rank(
     if conflicts(candidate, sighting) { lists_conflict(result.entries, sighting) }
   }
 
-  // Each close registration is listed or counted, once. No other is, and the best are listed.
-  claim any ranking: List<Entry> {
-    is_ranking(ranking, candidate, lookup, seen) and is_start_of(result, ranking)
-  }
+  // Each close registration is listed or counted, once. No other is, and the best are listed. The
+  // client has no say in the ranking, so it changes no score, order or choice between versions.
+  spec ranked = ranking(candidate, lookup, seen, rules)
+  claim is_ranking(ranked, candidate, lookup, seen)
+  claim result.clients_own == ranked.count(entry => is_left_out(entry, client))
+  claim is_start_of(result, ranked.filter(entry => not is_left_out(entry, client)))
 
-  // `top` cuts only what doesn't fit, and only conflicts are listed beyond it.
-  claim result.not_shown == 0 or result.entries.size >= top
-  claim result.entries.size <= top or every entry in result.entries { entry.is_conflict }
+  // `top` cuts only what doesn't fit, and only conflicts are listed beyond it. The client's marks
+  // take up none of it.
+  claim result.not_shown == 0 or count_others(result.entries, client) >= top
+  claim count_others(result.entries, client) <= top
+    or every entry in result.entries { entry.is_conflict }
 
-  close = assess_all(candidate, lookup, seen, rules)
-  ranked = first_of_each_registration(in_rank_order(close))
+  var entries = ranking(candidate, lookup, seen, rules)
+  close_count = entries.size
+  entries.retain(entry => not is_left_out(entry, client))
+  clients_own = close_count - entries.size
+  own_conflicts = entries.count(entry => owners.owns(client, entry.sighting.mark))
+  not_shown = cut(edit entries, top + own_conflicts)
+  Shortlist { entries, not_shown, clients_own }
+}
 
-  // This is the ranking that the claim says exists.
-  prove is_ranking(ranked, candidate, lookup, seen)
-  cut(ranked, top)
+// A conflict always ranks first, so it stays even if it's the client's.
+fn is_left_out(entry: Entry, client: [Owner]) -> Bool {
+  not entry.is_conflict and owners.owns(client, entry.sighting.mark)
+}
+
+spec fn count_others(entries: [Entry], client: [Owner]) -> Int {
+  entries.count(entry => not owners.owns(client, entry.sighting.mark))
+}
+
+fn ranking(candidate: Candidate, lookup: Lookup, seen: [Sighting], rules: Rules) -> List<Entry> {
+  first_of_each_registration(in_rank_order(assess_all(candidate, lookup, seen, rules)))
 }
 
 // Whether these are the close registrations that were seen, each once, with the best first.
@@ -310,19 +334,20 @@ fn first_of_each_registration(ranked: [Entry]) -> List<Entry> {
   kept
 }
 
-fn cut(take entries: List<Entry>, top: Size) -> Shortlist {
+// Keeps the first `room` entries and every conflict, and returns how many others there were.
+fn cut(edit entries: List<Entry>, room: Int) -> Size {
   proved require conflicts_come_first(entries)
-  claim result.entries.size + result.not_shown == (old entries).size
-  claim result.entries == (old entries)[..result.entries.size]
-  claim result.not_shown == 0 or result.entries.size >= top
-  claim result.entries.size <= top or every entry in result.entries { entry.is_conflict }
+  claim entries.size + result == (old entries).size
+  claim entries == (old entries)[..entries.size]
+  claim result == 0 or entries.size >= room
+  claim entries.size <= room or every entry in entries { entry.is_conflict }
   claim every entry in old entries {
-    if entry.is_conflict { result.entries.has(entry) }
+    if entry.is_conflict { entries.has(entry) }
   }
 
   count = entries.size
-  entries.truncate(max(top, entries.find_where(entry => not entry.is_conflict) else count))
-  Shortlist { not_shown: count - entries.size, entries }
+  entries.truncate(max(room, entries.find_where(entry => not entry.is_conflict) else count))
+  count - entries.size
 }
 
 // The harm to rule out is that a register answers with a live mark of this very name, for these
@@ -333,6 +358,7 @@ pub proof fn no_exact_match_is_buried(
   surveys: [Survey],
   rules: Rules,
   top: Size,
+  client: [Owner],
   survey: Survey,
   mark: Mark,
 ) {
@@ -342,7 +368,7 @@ pub proof fn no_exact_match_is_buried(
 
   claim if Wording.of(mark.name) returns _
       and sightings(surveys) returns seen
-      and rank(candidate, lookup, seen, rules, top) returns list {
+      and rank(candidate, lookup, seen, rules, top, client) returns list {
     any at, entry in list.entries {
       entry.sighting.register == survey.register
         and entry.sighting.mark.number == mark.number
@@ -352,7 +378,7 @@ pub proof fn no_exact_match_is_buried(
 
   if Wording.of(mark.name) returns _
       and sightings(surveys) returns seen
-      and rank(candidate, lookup, seen, rules, top) returns list {
+      and rank(candidate, lookup, seen, rules, top, client) returns list {
     prove every attempt in survey.attempts { has_each(seen, survey.register, attempt.marks()) }
 
     prove any entry in list.entries {

@@ -1,13 +1,13 @@
-import ./samples { Word, candidate, lookup, spell, mark, prefix, studio_rules }
+import ./samples { Word, candidate, client, lookup, spell, mark, owned, prefix, studio_rules }
 import ./searches { Attempt, Page }
 
 fn seen_at(register: Register, marks: [Mark]) -> List<Sighting> {
   marks.map(found => Sighting { register, mark: found, wording: Wording.of(found.name) })
 }
 
-fn ranked(seen: [Sighting], top: Size = 20) -> Shortlist {
+fn ranked(seen: [Sighting], top: Size = 20, companies: [Str] = []) -> Shortlist {
   name = candidate("Kwiklite")
-  rank(name, lookup(name), seen, studio_rules(), top)
+  rank(name, lookup(name), seen, studio_rules(), top, client(companies))
 }
 
 fn scores(marks: [Mark], top: Size = 20) -> Text {
@@ -30,7 +30,7 @@ test "marks are ranked by resemblance, goods and status, and distant ones are le
 test "any one of a name's classes can make the goods the same or related" {
   marks = [mark("1", "Kwik", [3, 11]), mark("2", "Kwik", [3, 9]), mark("3", "Kwik", [3])]
   name = candidate("Kwik", each([11, 25], [25, 11]))
-  list = rank(name, lookup(name), seen_at(:national, marks), studio_rules(), 20)
+  list = rank(name, lookup(name), seen_at(:national, marks), studio_rules(), 20, [])
   expect list.entries.map(entry => entry.goods) == [:same, :related, :other]
 }
 
@@ -96,7 +96,7 @@ test "it's the resemblance that makes a mark close, however low its score" {
 test "a variation of the name is always close" (word: Word) {
   name = candidate(spell(word))
   marks = name.variations(6).map(variation => mark(variation.key, variation.key, [25], "dead"))
-  list = rank(name, lookup(name), seen_at(:national, marks), studio_rules(), 2)
+  list = rank(name, lookup(name), seen_at(:national, marks), studio_rules(), 2, [])
   expect list.entries.size + list.not_shown == marks.size
 }
 
@@ -105,4 +105,56 @@ test "ties go by register, and then by number as text" {
   entries = ranked(seen_at(:international, marks) + seen_at(:national, marks)).entries
   expect entries.map(entry => "{entry.sighting.register.name} {entry.sighting.mark.number}")
     == ["national 10", "national 9", "international 10", "international 9"]
+}
+
+// ## The client's own marks
+
+// Returns the numbers that are listed for Aurora, how many aren't shown, and how many are its own.
+fn for_aurora(marks: [Mark], top: Size = 20) -> (Text, Size, Size) {
+  list = ranked(seen_at(:national, marks), top, ["Aurora"])
+  numbers = list.entries.map(entry => entry.sighting.mark.number).join(" ")
+  (numbers, list.not_shown, list.clients_own)
+}
+
+test "the client's close marks are counted apart, once each, and take up none of the limit" {
+  marks = [
+    owned("1", "Kwiklyte", "Aurora"),
+    owned("1", "Kwiklyte", "Aurora"),
+    owned("2", "Quicklight", "Rival"),
+    owned("3", "Kwiklite Pro", none),
+    owned("4", "Kwik", "Aurora"),
+    owned("5", "Kwango", "Aurora"),
+  ]
+  (top, listed, not_shown) = each((0, "", 2), (1, "2", 1), (2, "2 3", 0), (20, "2 3", 0))
+  expect for_aurora(marks, top) == (listed, not_shown, 2)
+}
+
+test "a registration whose owner differs between answers goes by the version that ranks higher" {
+  (live_owner, dead_owner, expected) =
+    each(("Aurora", "Rival", ("", 0, 1)), ("Rival", "Aurora", ("1", 0, 0)))
+  live = owned("1", "Kwiklyte", live_owner)
+  dead = Mark { ..owned("1", "Kwiklyte", dead_owner), status: "dead" }
+  expect for_aurora([live, dead]) == expected and for_aurora([dead, live]) == expected
+}
+
+test "in a tie, it goes by the version that was found first, as the listing does" {
+  (own, other) = (owned("1", "Kwiklyte", "Aurora"), owned("1", "Kwiklyte", "Rival"))
+  expect ranked(seen_at(:national, [own, other])).entries[0].sighting.mark == own
+  expect for_aurora([own, other]) == ("", 0, 1) and for_aurora([other, own]) == ("1", 0, 0)
+}
+
+test "the client's own conflict still ranks first, but takes no other mark's place" {
+  marks = [
+    owned("1", "Kwiklyte", "Rival"),
+    owned("2", "Kwiklite", "Aurora"),
+    owned("3", "Kwiklite", "Rival"),
+    owned("4", "Kwiklite", "Aurora"),
+  ]
+  expect for_aurora(marks, each(0, 1)) == ("2 3 4", 1, 0)
+  expect for_aurora(marks, each(2, 1 << 56)) == ("2 3 4 1", 0, 0)
+}
+
+test "the client's exact match is left out if it's dead or for other goods" {
+  held = each(mark("1", "Kwiklite", [11], "expired"), mark("1", "Kwiklite", [9]))
+  expect for_aurora([Mark { ..held, owner: "Aurora" }]) == ("", 0, 1)
 }
