@@ -791,3 +791,55 @@ test "without --deep too, all but the client's conflict is left out"
       == ["N2 CONFLICT", "W1 CONFLICT", "N3 90%", "Left out as the client's own: 2 close marks."]
   })
 }
+
+// The first two are the client's.
+table Holder | owner: Text? {
+  client     | "Aurora SpA"
+  restyled   | "AURÓRA S.p.A."
+  namesake   | "Aurora SpA Holdings"
+  nobody     | none
+}
+
+// Returns the number after these words in a section, or 0 if it has no such line.
+fn count_after(words: Str, section: Str) -> Int {
+  rest = section.cut_text(words).1 else return 0
+  rest.cut(' ').0.to_int() else panic("a count follows")
+}
+
+test "--client only takes the client's rows out of the report, and counts them" (
+  held: [(Word, Holder); 8],
+  allowed: Allowance,
+  top: Allowance,
+  is_deep: Bool,
+) {
+  with_registers(() => {
+    marks = List.filled_by(8, at => owned("{at}", "kwi" + spell(held[at].0), held[at].1.owner))
+    Peers.national = copy marks[..5]
+    Peers.international = copy marks[3..]
+    Peers.cap = 4
+    arguments = "--national-requests {allowed} {if is_deep { "--deep" } else { "" }} Kwik"
+    plain = run_screen(arguments)
+    run = run_screen("--client 'Aurora SpA' --top {top} {arguments}")
+    expect run.exit_code == plain.exit_code
+    expect run.stdout.cut_text("\n\n").1 == plain.stdout.cut_text("\n\n").1
+
+    // A slow model, which goes through the rows that are listed without --client.
+    var rows = List<Text>(), others = 0, not_shown = 0, own = 0
+    for row in shortlist_of("Kwik", plain) {
+      number = row.cut(' ').0.to_int() else continue
+      is_own = held[number].1 is :client | :restyled
+      if not is_own { others += 1 }
+      if row.ends_with("CONFLICT") or (not is_own and others <= top) {
+        rows.push(row)
+      } else if is_own {
+        own += 1
+      } else {
+        not_shown += 1
+      }
+    }
+
+    expect shortlist_of("Kwik", run).filter(line => not line.ends_with(".")) == rows
+    expect count_after("Not shown: ", run.stdout) == not_shown
+    expect count_after("the client's own: ", run.stdout) == own
+  })
+}

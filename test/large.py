@@ -56,6 +56,11 @@ def screen(allowed, *options):
     return re.split(r"^== .* ==\n", run.stdout, flags=re.M)[1:]
 
 
+def count_close(shortlist):
+    rows = sum(line.startswith(" ") for line in shortlist.splitlines())
+    return rows + sum(map(int, re.findall(r"^(?:Not shown|Left out as the client's own): (\d+)", shortlist, flags=re.M)))
+
+
 sections = screen(ALLOWED)
 assert requests.count("national") == requests.count("international") == ALLOWED, requests
 
@@ -76,6 +81,16 @@ for name, section in zip(NAMES, sections):
         assert numbers[0] == f"exact-{name}" and key_of(name) not in unchecked, section
     if name in VARIATIONS:
         assert f"near-{name}" in numbers or VARIATIONS[name] in unchecked, section
+
+# With --client, the crowd's close marks are only counted, the rivals' are all listed, and the rest is the same.
+for before, after in zip(sections, screen(ALLOWED, "--client", "CROWD.", "--client", "Rival Holdings"), strict=True):
+    if "Variations checked" not in before:
+        assert after == before, after
+        continue
+    (old_list, old_coverage), (new_list, new_coverage) = before.split("\n\n", 1), after.split("\n\n", 1)
+    assert new_coverage == old_coverage and count_close(new_list) == count_close(old_list), after
+    assert "Crowd" not in new_list and "Not shown" not in new_list, after
+    assert new_list.count("Rival") >= old_list.count("Rival"), after
 
 # With --deep, each name's own patterns are worked out here, and held against the searches in the log.
 sections = screen(DEEP_ALLOWED, "--deep")
