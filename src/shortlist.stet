@@ -188,8 +188,7 @@ pub fn rank(
   close_count = entries.size
   entries.retain(entry => not is_left_out(entry, client))
   clients_own = close_count - entries.size
-  own_conflicts = entries.count(entry => owners.owns(client, entry.sighting.mark))
-  not_shown = cut(edit entries, top + own_conflicts)
+  not_shown = cut(edit entries, top, client)
   Shortlist { entries, not_shown, clients_own }
 }
 
@@ -203,6 +202,11 @@ spec fn count_others(entries: [Entry], client: [Owner]) -> Int {
 }
 
 fn ranking(candidate: Candidate, lookup: Lookup, seen: [Sighting], rules: Rules) -> List<Entry> {
+  claim is_ranking(result, candidate, lookup, seen) and are_flagged_truly(candidate, result)
+  claim every sighting in seen {
+    if conflicts(candidate, sighting) { lists_conflict(result, sighting) }
+  }
+
   first_of_each_registration(in_rank_order(assess_all(candidate, lookup, seen, rules)))
 }
 
@@ -334,19 +338,28 @@ fn first_of_each_registration(ranked: [Entry]) -> List<Entry> {
   kept
 }
 
-// Keeps the first `room` entries and every conflict, and returns how many others there were.
-fn cut(edit entries: List<Entry>, room: Int) -> Size {
+// Cuts what doesn't fit in `top`, and returns how many that was.
+fn cut(edit entries: List<Entry>, top: Size, client: [Owner]) -> Size {
   proved require conflicts_come_first(entries)
+  proved require every entry in entries { not is_left_out(entry, client) }
   claim entries.size + result == (old entries).size
   claim entries == (old entries)[..entries.size]
-  claim result == 0 or entries.size >= room
-  claim entries.size <= room or every entry in entries { entry.is_conflict }
+  claim result == 0 or count_others(entries, client) >= top
+  claim count_others(entries, client) <= top or every entry in entries { entry.is_conflict }
   claim every entry in old entries {
     if entry.is_conflict { entries.has(entry) }
   }
 
   count = entries.size
+  room = top + entries.count(entry => owners.owns(client, entry.sighting.mark))
+  spec all = entries
   entries.truncate(max(room, entries.find_where(entry => not entry.is_conflict) else count))
+
+  // The client's entries are all conflicts, so none of them was cut.
+  prove every entry in all[entries.size..] { not entry.is_conflict }
+  prove all[entries.size..].count(entry => owners.owns(client, entry.sighting.mark)) == 0
+  prove all == entries + all[entries.size..]
+  prove top + entries.count(entry => owners.owns(client, entry.sighting.mark)) == room
   count - entries.size
 }
 
@@ -386,5 +399,28 @@ pub proof fn no_exact_match_is_buried(
         and entry.sighting.register == survey.register
         and entry.sighting.mark.number == mark.number
     }
+  }
+}
+
+// The harm that --client could do is to hide a rival's close mark, where no --top would bring it
+// back. A registration is a rival's if no answer gave it the name of one of the client's companies.
+pub proof fn no_rival_is_hidden(
+  candidate: Candidate,
+  lookup: Lookup,
+  seen: [Sighting],
+  rules: Rules,
+  top: Size,
+  client: [Owner],
+  rival: Sighting,
+) {
+  require seen.has(rival), is_close(candidate, lookup, rival)
+  require every version in seen {
+    if is_same_registration(version, rival) and version.mark.owner is some(owner) {
+      every company in client { names.key(company.name) != names.key(owner) }
+    }
+  }
+
+  claim if rank(candidate, lookup, seen, rules, top, client) returns list {
+    lists(list.entries, rival) or (list.not_shown > 0 and count_others(list.entries, client) >= top)
   }
 }
