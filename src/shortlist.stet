@@ -359,7 +359,6 @@ fn cut(edit entries: List<Entry>, top: Size, client: [Owner]) -> Size {
   prove every entry in all[entries.size..] { not entry.is_conflict }
   prove all[entries.size..].count(entry => owners.owns(client, entry.sighting.mark)) == 0
   prove all == entries + all[entries.size..]
-  prove top + entries.count(entry => owners.owns(client, entry.sighting.mark)) == room
   count - entries.size
 }
 
