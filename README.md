@@ -41,6 +41,7 @@ of them makes a match exact:
 |-|-|-|
 | `--rules FILE` | required | The studio's rules |
 | `--class N` | required | A Nice class of the goods, from 1 to 45. Repeat it for more |
+| `--client OWNER` | none | Leave out that owner's marks. Repeat it for a client with several companies |
 | `--changes N` | 2 | The most rule changes in one variation. Each step up multiplies the variations |
 | `--deep` | off | Also look inside marks, word by word, and one letter away |
 | `--national-requests N`, `--international-requests N` | 20 | The most requests to send to that register, for all the names together |
@@ -96,6 +97,31 @@ say that the searches were stopped, more requests won't help, even for a pattern
 So FYNCH LIGHTING can be missed for Blue Finch, and NODRIKA and NORMYKA for Nordika, even when every
 pattern is checked.
 
+## Leaving out the client's own marks
+
+A client that extends its brand already owns close marks. `--client` counts those in place of listing
+them, with or without `--deep`, and they take up none of `--top`:
+
+    tmp/main --rules demo/rules.json --class 11 --deep --client "Aurora SpA" "Lumora Home"
+
+    == Lumora Home, in class 11 ==
+    Score  Match  Goods  Status  Mark        Register  Number  Classes  Owner
+       70  70%    same   live    LUMORA PRO  national  N-1009  11       Brightside Ltd
+    Left out as the client's own: 2 close marks.
+
+    Variations checked at both registers: 11 of 11.
+    Patterns checked at both registers: 23 of 23.
+
+The whole owner has to match, apart from case, accents, styles, spaces and punctuation. So this takes
+AURORA S.p.A., but not Aurora SpA Holdings or a mark with no owner. The searches, the scores, what's
+checked and the exit code are the same as without it.
+
+**A CONFLICT is still listed first, even if it's the client's,** as Aurora's Lumora is if you screen
+Lumora. It isn't counted as left out, and takes up none of `--top` either.
+
+**Owners are told apart only by name.** Another company that's also called Aurora SpA has its marks
+left out too, and a mark that the client holds under another name is listed until you give that one.
+
 ## The studio's rules
 
 [demo/rules.json](demo/rules.json) is a set to start from. In `sounds` and `spellings`, any spelling
@@ -138,10 +164,11 @@ that finish: nothing proves that the command can't panic or run out of memory.
 | A name's unchecked patterns are exactly those that, at either register, no full search covered. If one is called checked at an honest register, every mark there that fits it was in an answer. With `--deep`, there's a pattern for each variation, each key word and, in a name of three characters or more, each character. | Picking out the key words, putting the `*` in its place, and that the patterns are in order, each once, with no others. |
 | Whenever the planner has a search for the variations, that's the one that's made, so patterns get only the requests that are left. | That a run with `--deep` therefore begins with the same searches and loses nothing, which is tested by running both. |
 | Every mark in a full or capped answer is compared with every name, even if the register failed afterward. None is made up, or put down to the wrong register. | Reducing a name to its letters and digits. |
-| Each registration that resembles a name by 65 or more is listed under it or counted as not shown, once, and no other is. A mark gets at least 90 for the same words, 70 for a key word and 65 for a variation, as above. | Splitting names into words and telling which are common, that no other mark gets those figures, and the rest of measuring resemblance. Its edit distance is tested against a slow model. |
-| An exact match that shares a class, and has none of the seven dead statuses, is marked CONFLICT, and nothing else is. Conflicts come first and are never cut. The rest go by score, and are cut just to fit `--top`. | The scores, the order of ties, and which version is listed when a registration that's no conflict changed between answers. |
-| Each name on the command line has a section, made from both registers' answers. It has a row for each listed mark, with its name, status, register and number, the count of those not shown, and each unchecked variation and pattern. | The proof has the table's cells, and not how they're laid out. The other columns, the WARNING, the reasons printed for gaps and the search log are only tested. |
-| That report is all that goes to standard output, and the exit code is 0 if it has no unchecked variation or pattern, and 1 if it has. If it can't be written, the code is 3. A name, rules file or address that's refused gives 2, and a name that's just a number from 1 to 45 is always refused. | Reading the options, the rules file and the registers' addresses, and what else is refused, such as one address for both. |
+| Each registration that resembles a name by 65 or more is listed under it, counted as not shown or counted as the client's, once, and no other is. A mark gets at least 90 for the same words, 70 for a key word and 65 for a variation, as above. | Splitting names into words and telling which are common, that no other mark gets those figures, and the rest of measuring resemblance. Its edit distance is tested against a slow model. |
+| An exact match that shares a class, and has none of the seven dead statuses, is marked CONFLICT, and nothing else is. Conflicts come first and are never cut or left out. The rest go by score, and are cut just to fit `--top`. | The scores, the order of ties, and which version is listed when a registration that's no conflict changed between answers. |
+| A close mark is left out just when it's no conflict, and its owner has lost no letter and has the same letters and digits as a `--client`. So a rival's is listed unless other owners' marks have filled `--top`. The client's take up none of that, and `--client` changes no score, order or choice between a registration's versions. | Reducing an owner to its letters and digits, and telling that it has lost one. That `--client` changes no search, and so no gap or exit code, is tested by running with and without it. |
+| Each name on the command line has a section, made from both registers' answers. It has a row for each listed mark, with its name, status, register and number, the counts of those not shown and left out, and each unchecked variation and pattern. | The proof has the table's cells, and not how they're laid out. The other columns, that a count of 0 gets no line, the WARNING, the reasons printed for gaps and the search log are only tested. |
+| That report is all that goes to standard output, and the exit code is 0 if it has no unchecked variation or pattern, and 1 if it has. If it can't be written, the code is 3. A name, owner, rules file or address that's refused gives 2, and a name that's just a number from 1 to 45 is always refused. | Reading the options, the rules file and the registers' addresses, and what else is refused, such as one address for both. |
 | A register is sent no more requests than its own option allows, counting those that failed. None is retried by the HTTP client, follows a redirect or leaves its connection open. | That the client then puts each request on the wire just once. test/allowance.py counts them at registers that hang up and redirect. |
 | The Retry-After of a response that turns a search down is handed to the code that paces the requests. | How long a wait it comes to, and then waiting or leaving the register alone. |
 

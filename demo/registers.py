@@ -26,6 +26,8 @@ SAMPLE = {
         mark("N-1005", "Loomo", "Loomo Textiles", [24]),
         mark("N-1006", "THE NORDIKA", "Fjord Lighting", [11]),
         mark("N-1007", "NORMIKA", "Normika AB", [11]),
+        mark("N-1008", "LUMORA HOMES", "AURORA S.p.A.", [11]),
+        mark("N-1009", "LUMORA PRO", "Brightside Ltd", [11]),
     ],
     "international": [
         mark("W-77", "Kwiklyte Pro", "Nordlys AS", [9], "pending"),

@@ -26,7 +26,7 @@ data Options {
   names: List<Text>,
   rules: cli.File,                    // the studio's sound and spelling rules
   classes: List<Class>,               // a Nice class of the goods; repeat it for more
-  client: List<Text>,                 // leave out this owner's marks; repeat it for more
+  client: List<Text>,                 // leave out this owner's marks, unless they conflict
   changes: Size = 2,                  // the most rule changes in one variation
   deep: Bool,                         // also look inside marks, by word and one letter away
   national_requests: Size = 20,       // the most requests to send to that register
