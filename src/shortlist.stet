@@ -194,6 +194,12 @@ pub fn rank(
 
 // A conflict always ranks first, so it stays even if it's the client's.
 fn is_left_out(entry: Entry, client: [Owner]) -> Bool {
+  claim if entry.is_conflict {
+    not result
+  } else {
+    result == owners.owns(client, entry.sighting.mark)
+  }
+
   not entry.is_conflict and owners.owns(client, entry.sighting.mark)
 }
 
