@@ -65,3 +65,72 @@ With the WARNING and exit 1, but an exact live match unlisted and requests to sp
 
 A small thing: a request that's given up after 30 s is logged as "the call's timeout (10 s by default)
 ran out".
+
+## 2027-01-09, a second look, at 0a8b524
+
+I found no bug of a new kind. The two above are still there, and reach further than they say.
+
+### What I tried
+All with the built command, against registers on the loopback address. These showed nothing else wrong:
+- Some 600 random rule sets with symbols, `start` and `end`, against a model of my own, at registers that
+  cap, reject short searches and send malformed marks. With ample requests, every variation that could
+  be checked was, and its mark was listed.
+- Each letter and digit below U+20000, against its other case and its decomposed and plain forms.
+- Line breaks and escapes in a mark, missing and mistyped fields, repeated JSON names, huge totals, and
+  a Retry-After that's huge, negative or a date.
+- Rules that are cut short, given twice in one file, piped or linked. Names that look like options.
+- A key in an address, which stays out of the report. Signals during a wait, which leave no report.
+- Up to 300 names, 30,000 variations, and caps of 25 and 10,000 at registers of 100,000 marks. The
+  slowest run took 12 s.
+
+### Bugs
+To see these, set the two addresses as above, and start this register. The escapes are there because
+the characters look just like the ordinary ones, and they need a UTF-8 locale.
+
+    (cd demo; python3 -B -c 'from registers import *
+    held = [mark(name, name, "Rival", [11]) for name in ["كتاب", "日本", "\ufee7\ufeee\ufead"]]
+    held += [mark("1", "LUMOS", "Ⓑ Design", [11]), mark("2", "ĐÔNG", "Rival", [11])]
+    serve(8765, {"national": held, "international": []}, 50); time.sleep(30)') & sleep 1
+
+**1. Arabic and Chinese names miss an exact live match when they're in the forms that a PDF often gives.**
+This is bug 2 above, in other scripts: Arabic's presentation forms, and the Kangxi radicals.
+- Input: `tmp/main --rules demo/rules.json --class 11 $'\ufedb\ufe98\ufe8e\ufe8f' $'\u2f47本' نور`
+- Right answer: a CONFLICT for each, since each is a held mark in another form of the same letters.
+  README.md says that styled letters don't count as differences, and the register ignores them as it's
+  asked to. Refusing the first two names would also be safe.
+- What it did: all three got "The searches found no close mark." and 1 of 1 checked, with exit 0. The
+  second was searched for as `本`, with no warning that half of it was lost. For the third, the register
+  returned the mark (`full: 1 mark`), and it was neither listed nor counted.
+- The same goes for L⃝U⃝M⃝O⃝, which is returned for Lumo and dropped. 7️⃣LUX is only 80% for 7Lux.
+
+**2. `--client` leaves out a rival whose name differs by a circled letter.** This too goes with bug 2 above.
+- Input: `tmp/main --rules demo/rules.json --class 11 --client "Ⓐ Design" Lumo`
+- Right answer: Ⓑ Design's LUMOS is listed. A and B are different letters in any style, and NOTES.md's
+  rule 10 says that another owner's mark is never left out.
+- What it did: it printed "Left out as the client's own: 1 close mark." and no table, with exit 0.
+
+Bug 1 above also takes in đ, which is common in Vietnamese. Đông comes out clear beside ĐÔNG, with exit 0.
+
+### Known gaps, for the owner to decide
+README.md or NOTES.md allows each of these, and I saw each. The first two matter most.
+
+With the WARNING and exit 1, but an exact live match unlisted:
+- **With as many names as requests, searches are no longer shared.** On the demo, the 19 names
+  `"Lumora "{A..R}x "Lumora Pro"` take 4 requests in all, check all 325 variations and find LUMORA PRO.
+  With `{A..T}` there are 21 names, which take all 40 requests, check 22 of 361 and miss it.
+- **After a search fails, a wider one may be tried, and the name's own never is.** Say that a register
+  gives a 504 for searches under five letters, as a busy one might. With the demo's rules, Quicksilver
+  gets `quic` twice and `qui` twice, and the register is given up with 16 requests left. With
+  `--national-requests 1`, QUICKSILVER is found.
+- An exact live mark is dropped if it has no `classes`, or its `owner` is a list of joint owners. The
+  log says "1 unreadable", and doesn't say which mark that was.
+
+With exit 0:
+- A mark that's inside the name is close, but isn't sought, even with `--deep`. Nikelighting misses NIKE,
+  and on the demo MyLumoraLamp misses Lumora. README.md's list of what `--deep` misses leaves this out.
+- Punctuation changes which marks are close, since it ends a word. With `--deep`, ABC Lighting lists ABC
+  but not A.B.C., and A.B.C. Lighting lists neither. Levi's Lighting lists LEVI'S LAMPS but not
+  LEVIS LAMPS.
+
+Neither README.md nor NOTES.md mentions this one. A second `--rules` silently replaces the first, though
+`--class` and `--client` add up. With the demo's rules and then `{}`, Kwiklite misses QUICKLIGHT, with exit 0.
