@@ -4,6 +4,7 @@ import server/scenarios {
   CommandResult, FakeResponse, PeerRequest, Peers, checkpoint, peer_address, run_command, set_peer,
   write_file,
 }
+import unicode
 import ./samples { Word, mark, owned, rules_text, spell }
 import ./searches { Mark }
 
@@ -35,7 +36,7 @@ Registers is Peers {
 
     held = if request.peer == "national" { @national } else { @international }
     found = held.filter(each => {
-      key = each.name.lower_ascii().replace(" ", "").replace("-", "").replace("&", "")
+      key = filed_under(each.name)
       if request.query.get("prefix") is some(start) { return key.starts_with(start) }
       key.contains(request.query.get("substring") else panic("there are two kinds of search"))
     })
@@ -47,6 +48,12 @@ Registers is Peers {
     marks = json.encode(copy found.first_items(@cap))
     FakeResponse { body: "\{\"total\": {found.size}, \"marks\": {marks}\}" }
   }
+}
+
+// This is `key_of` in demo/registers.py.
+fn filed_under(name: Str) -> Text {
+  chars = unicode.fold_full(unicode.nfkd(name)).char_list()
+  Text.from_chars(chars.filter(c => unicode.category(c).label[0] is 'L' | 'N'))
 }
 
 with Peers = Registers {
@@ -487,6 +494,49 @@ test "whichever calls fail, a mark is either listed once or admitted to be unche
     )
     check_report(run)
     expect Peers.requests.all((_, count) => count <= 8)
+  })
+}
+
+// ## Second spellings
+
+// Screens a name with no rules, where the national register holds just this mark.
+fn screen_beside(held: Str, name: Str, options: Str = "") -> CommandResult {
+  write_file("rules.json", `{}`)
+  Peers.national = [mark("N1", held)]
+  Peers.international = []
+  run_screen("{options} '{name}'")
+}
+
+fn conflict_with(held: Str) -> Text { "100 CONFLICT same live {held} national N1 11 Acme" }
+
+test "a name with œ is found whether or not a register keeps that letter" {
+  with_registers(() => {
+    write_file("rules.json", `{}`)
+    Peers.national = [mark("N1", "CŒUR")]
+    Peers.international = [mark("W1", "COEUR")]
+    run = run_screen("Cœur")
+    expect rows_of(run.stdout)
+      == [conflict_with("CŒUR"), "100 CONFLICT same live COEUR international W1 11 Acme"]
+    expect run.stdout.contains("both registers: 2 of 2.") and run.exit_code == 0
+  })
+}
+
+test "a name in any alphabet conflicts with a mark that's spelled just like it" {
+  with_registers(() => {
+    name = each("Smørrebrød Æble Łowicz Işık Đông Hawaiʻi Чайка バンダイ 삼성 टाटा".words().list())
+    held = each("{name}", unicode.upper(name))
+    run = screen_beside(held, name)
+    expect rows_of(run.stdout) == [conflict_with(held)]
+    expect run.stdout.contains("both registers: 2 of 2.") and run.exit_code == 0
+  })
+}
+
+test "a name with no such letter has one spelling" {
+  with_registers(() => {
+    name = each("Café", "Straße", "Αθήνας", "Lumo™", "Lumo® Pro")
+    run = screen_beside(name, name)
+    expect rows_of(run.stdout) == [conflict_with(name)]
+    expect run.stdout.contains("both registers: 1 of 1.") and run.exit_code == 0
   })
 }
 
