@@ -1,10 +1,9 @@
 # Notes
 
 ## Open questions
-- **Should `--client` leave out the client's own CONFLICT?** Its ticket leaves the client's marks off
-  the shortlist, but SPEC.md and rule 3 say that an exact live match in the same kind of goods always
-  ranks first, and the ticket doesn't mention them. So such a mark is still listed, and isn't counted
-  as left out. Like the client's other marks, it takes up none of `--top`.
+- **Should a name be left unchecked if a register may see no letter in it?** The demo's registers file
+  such a mark under no letters, where no search finds it. So to keep rule 12, that name always gets the
+  WARNING and exit 1.
 
 ## Rules that must always hold
 1. A variation counts as checked only when a search that covers it returned in full, and it has to
@@ -27,6 +26,8 @@
    its score, and never makes it exact or a conflict.
 10. Another owner's mark is never left out as the client's, and nor is one with no owner.
 11. `--client` changes no search, no score, nothing checked or unchecked, and no exit code.
+12. At the demo's registers, a name that's spelled just like a live mark in its class never comes out
+    clear, in any alphabet or style.
 
 ## Other rules
 - A name or a `--client` is refused if it isn't UTF-8 or has a U+FFFD, since one of its letters has
@@ -34,6 +35,9 @@
 - Leading zeros don't keep a name from looking like a class, so 012 is refused as 12 is.
 - In comparing the two addresses, a slash just before a query counts as a final one. Nothing else is
   overlooked, not even a host's case or a default port.
+- A name's second spelling is what the demo's registers make of it, without any symbols at its end. So
+  Lumo™ has none, but Lumo™ Pro has `lumotmpro`. It's only searched for: marks and owners are still
+  compared by the first, and `--deep` takes its key words and its `*`s from that.
 - Changes apply to the name's own letters and symbols, and don't overlap or build on each other. A
   variation with no letter or digit is dropped.
 - A rule's symbol is one Unicode character, and matches only itself: & isn't ＆, and ' isn't ’. Each

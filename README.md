@@ -57,6 +57,15 @@ report couldn't be written.
 The two settings are refused if they're the same address, or differ only by a final slash. **Two
 different addresses for one register can't be detected,** and would pass for both registers.
 
+## Other alphabets and styles
+
+We can't know whether a register keeps a letter such as œ or ø, so a name that has one gets a second
+own spelling, which keeps them all: `cœur` beside `coeur`. It's what the demo's registers make of the
+name, so it also has no marks on its letters, and Чайка gets `чаика`. It's one more variation, and is
+searched for, checked and reported like the first. The studio's rules aren't applied to it.
+
+**Coeur may still miss CŒUR,** since only a name that has such a letter gets a second spelling.
+
 ## Looking deeper
 
 Nordika has every variation checked, and no close mark. With `--deep`, it has two:

@@ -13,6 +13,7 @@ spec fn is_checked(pattern: Pattern, attempts: [Attempt]) -> Bool {
       (:prefix, :anywhere(_)) => false
       (:substring, :exactly(run) | :anywhere(run)) => run.contains(text)
       (:substring, :around(start, end)) => start.contains(text) or end.contains(text)
+      (_, :unsearchable(_)) => false
     }
   }
 }

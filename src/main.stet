@@ -154,6 +154,7 @@ fn screen(job: Job, options: Options) -> (Text, Bool) {
   seen = shortlist.sightings(surveys)
   var findings = List<Finding>()
   for at, candidate in job.candidates {
+    exact = patterns.exact(candidate, variations_by_name[at])
     findings.push(Finding {
       candidate,
       shortlist: shortlist.rank(
@@ -164,8 +165,8 @@ fn screen(job: Job, options: Options) -> (Text, Bool) {
         options.top,
         job.client,
       ),
-      variation_count: variations_by_name[at].size,
-      gaps: coverage.gaps(patterns.exact(variations_by_name[at]), surveys),
+      variation_count: exact.size,
+      gaps: coverage.gaps(exact, surveys),
       pattern_count: patterns_by_name[at].size,
       pattern_gaps: coverage.gaps(patterns_by_name[at], surveys),
     })
@@ -191,8 +192,8 @@ spec fn is_finding_for(
   finding.candidate == candidate
     and finding.shortlist
       == shortlist.rank(candidate, Lookup.of(wanted), seen, job.rules, options.top, job.client)
-    and finding.variation_count == wanted.size
-    and finding.gaps == coverage.gaps(patterns.exact(wanted), surveys)
+    and finding.variation_count == patterns.exact(candidate, wanted).size
+    and finding.gaps == coverage.gaps(patterns.exact(candidate, wanted), surveys)
     and if options.deep {
       deep = patterns.deep(candidate, wanted)
       finding.pattern_count == deep.size and finding.pattern_gaps == coverage.gaps(deep, surveys)

@@ -540,6 +540,29 @@ test "a name with no such letter has one spelling" {
   })
 }
 
+test "a second spelling has a request kept back, and gets the WARNING if it isn't checked" {
+  with_registers(() => {
+    run = screen_beside("CŒUR", "Cœur", "--national-requests 2")
+    expect searches_in(run, "national")
+      == ["prefix coeur full: 0 marks", "prefix cœur full: 1 mark"]
+    short = screen_beside("CŒUR", "Cœur", "--national-requests 1")
+    expect short.exit_code == 1 and section_of("Cœur", short).ends_with("""
+      Variations checked at both registers: 1 of 2.
+      WARNING: the name's own spelling wasn't checked, so an exact match may be missing.
+      Not checked (national: not searched):
+        cœur
+
+      """)
+  })
+}
+
+test "--deep looks for a second spelling inside marks" {
+  with_registers(() => {
+    expect rows_of(run_deep(`{}`, ["LE CŒUR"], "Cœur").stdout)
+      == ["90 90% same live LE CŒUR national N1 11 Acme"]
+  })
+}
+
 // ## --deep
 
 test "--deep needs the registers' addresses, and good common words" {

@@ -12,6 +12,22 @@ pub fn words(name: Str) -> List<Text> {
 // Returns the form in which a name is searched for and compared: "Café Noir™" is "cafenoir".
 pub fn key(name: Str) -> Text { words(name).join("") }
 
+// Returns a name's key at a register that keeps letters such as œ and ø, as the demo's do. That
+// takes each character apart and keeps just the letters and digits, so й is и and ™ is tm. The
+// result is only for searching, since different names can share it.
+pub fn second_key(name: Str) -> Text {
+  // A search that covers the rest of the name finds it whatever its ending adds.
+  (start, _) =
+    unicode.split_suffix_where(name, c => is_separator(c) or unicode.is_default_ignorable(c))
+  Text.from_chars(unicode.fold_full(unicode.nfkd(start)).char_list().filter(is_alphanumeric))
+}
+
+fn is_alphanumeric(c: Char) -> Bool {
+  unicode.is_letter(c) or unicode.category(c) is :decimal_number | :letter_number | :other_number
+}
+
+pub fn without_separators(name: Str) -> Text { unicode.split_where(name, is_separator).join("") }
+
 // A byte that isn't UTF-8, or the � that another program left in its place, stands for a letter
 // that we can't know. The key would leave it out, and so be that of a different name.
 pub fn is_damaged(name: Str) -> Bool { system.has_escapes(name) or name.contains("\u{fffd}") }

@@ -124,7 +124,7 @@ fn coverage_summary(finding: Finding) -> Text {
 
   checked = finding.variation_count - finding.gaps.size
   var text = "Variations checked at both registers: {checked} of {finding.variation_count}.\n"
-  if finding.gaps.any(gap => gap.pattern == :exactly(finding.candidate.key)) {
+  if finding.gaps.any(gap => gap.pattern.is_own_spelling(finding.candidate)) {
     text.add("WARNING: the name's own spelling wasn't checked, so an exact match may be missing.\n")
   }
 

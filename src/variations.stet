@@ -7,6 +7,7 @@ const shortest_key_word = 3
 pub type Candidate {
   pub readonly name: Text,  // as the studio wrote it
   pub readonly key: Text,
+  pub readonly second_key: Text,  // usually the same, and empty if a register may see no letter
   pub readonly classes: List<Class>,
   pub readonly letters: List<Char>,  // the key's
   pub readonly swaps: List<Swap>,
@@ -15,7 +16,7 @@ pub type Candidate {
   pub readonly uncommon_words: List<Text>,  // the name's others, in order
   pub readonly key_words: List<Text>,       // those of them that are long enough
 } where key != ""
-  claim @key == names.key(@name)
+  claim @key == names.key(@name) and @second_key == names.second_key(@name)
   claim not names.is_damaged(@name)
 
 pub table BadName | message: Str {
@@ -35,6 +36,7 @@ pub fn Candidate.of(name: Str, classes: [Class], rules: Rules) -> Candidate {
   Candidate {
     name,
     key,
+    second_key: names.second_key(name),
     classes: copy classes,
     letters: key.char_list(),
     swaps: rules.swaps(name),
@@ -45,7 +47,7 @@ pub fn Candidate.of(name: Str, classes: [Class], rules: Rules) -> Candidate {
   }
 }
 
-// A key, and the fewest changes that lead to it. The name's own spelling is the one with none.
+// A key, and the fewest changes that lead to it. The name's own spellings are those with none.
 pub data Variation { key: Text, changes: Int }
 
 // The start of a variation. The name's letters from `next` on haven't been spelled yet. Symbols in
@@ -55,14 +57,17 @@ type Stem { text: Text, next: Size, next_symbol: Size = 0 }
 // Returns each key that up to `max_changes` changes make of the name, once, with the nearest first.
 // Changes don't overlap, and apply only to the name itself, never to another change's result.
 pub fn Candidate.variations(self, max_changes: Size) -> List<Variation> {
-  // Were the name's own spelling left out, it could go unsearched with no gap to show for it.
+  // Were an own spelling left out, it could go unsearched with no gap to show for it.
   claim result.has(Variation { key: @key, changes: 0 })
+  claim @second_key == "" or result.has(Variation { key: @second_key, changes: 0 })
   claim every variation in result { variation.key != "" }
 
   var fewest_changes = Map<Text, Int>.of_pairs([(@key, 0)])
+  if @second_key != "" { fewest_changes[@second_key] = 0 }
   var stems = Set.of([Stem { text: "", next: 0 }]), changes = 0
   while not stems.is_empty() {
     invariant fewest_changes.get(@key) == 0 and not fewest_changes.has("")
+    invariant @second_key == "" or fewest_changes.get(@second_key) == 0
 
     for stem in stems {
       key = stem.text + Text.from_chars(@letters[stem.next..])

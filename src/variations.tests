@@ -11,6 +11,8 @@ expect spelled("Kwi", 0) == "kwi:0"
 expect spelled("Kwi", 1) == "kwi:0 cwi:1 ckwi:1 qui:1 kwy:1"
 expect spelled("Kwi", each(2, 99)) == "kwi:0 cwi:1 ckwi:1 qui:1 kwy:1 cwy:2 ckwy:2 quy:2"
 expect spelled("Öl", 2) == "ol:0"
+expect spelled("Cœur", 0) == "coeur:0 cœur:0"
+expect spelled("Cœur™", 2) == "coeur:0 cœur:0 koeur:1 ckoeur:1"
 expect Candidate.of("?!", [11], studio_rules()) fails :blank
 expect Candidate.of("Caf\u{fffd} Noir", [11], studio_rules()) fails :damaged
 
