@@ -563,6 +563,41 @@ test "--deep looks for a second spelling inside marks" {
   })
 }
 
+// ## Styled letters
+
+test "a styled name or mark conflicts with the letters that it shows" {
+  with_registers(() => {
+    (name, held) = each(
+      ("Ⓜetro", "METRO"),
+      ("🅼etro", "METRO"),
+      ("ᴍᴇᴛʀᴏ", "METRO"),
+      ("ᴍᴇᴛʀᴏ", "ᴍᴇᴛʀᴏ"),
+      ("Lumo", "ⓁⓊⓂⓄ"),
+      ("Lumo", "LUMO®"),
+      ("Lumo", "L\u{20dd}U\u{20dd}M\u{20dd}O\u{20dd}"),
+      ("7Lux", "7\u{fe0f}\u{20e3}LUX"),
+      ("\u{fedb}\u{fe98}\u{fe8e}\u{fe8f}", "كتاب"),
+      ("نور", "\u{fee7}\u{feee}\u{fead}"),
+      ("\u{2f47}本", "日本"),
+    )
+    run = screen_beside(held, name)
+    expect rows_of(run.stdout) == [conflict_with(held)] and run.exit_code == 0
+  })
+}
+
+test "a name or an owner may be all in circled letters" {
+  expect_refusal("--class 11 --client ⒶⒷ ⓁⓊⓂⓄ", `{}`, "NATIONAL_REGISTER_URL")
+}
+
+test "a circled letter tells the client from a rival" {
+  with_registers(() => {
+    Peers.national = [owned("N1", "LUMOS", "Ⓑ Design"), owned("N2", "LUMOS", "A Design")]
+    Peers.international = []
+    expect shortlist_of("Lumo", run_screen("--client 'Ⓐ Design' Lumo"))
+      == ["N1 85%", "Left out as the client's own: 1 close mark."]
+  })
+}
+
 // ## --deep
 
 test "--deep needs the registers' addresses, and good common words" {
