@@ -1,4 +1,5 @@
 import system
+import unicode
 import ./samples { client, owned }
 
 test "an owner's case, accents, styles, spaces and punctuation don't count" {
@@ -23,6 +24,21 @@ test "a mark with no owner, or a blank one, is never the client's" {
 
 test "an owner that has lost a letter isn't taken for the client" {
   expect not owns(client(["Berg AS"]), owned("1", "Lumora", "\u{fffd}berg AS"))
+}
+
+test "whatever letters a symbol shows, they tell one owner from another" {
+  for code in 0x80..0x2_0000 {
+    c = Char.of(u32(code)) else continue
+    shows_letters = unicode.nfkc("{c}").chars.any(each => unicode.is_letter(each))
+      or unicode.script(c) is :han
+      or c is '🅐'..='🅩' | '🅰'..='🆬' | '🇦'..='🇿'
+    is_trade_sign = "™℠🅪🅫🅬".char_list().has(c)
+    if unicode.is_punctuation_or_symbol(c) and shows_letters {
+      held = owned("1", "Lumora", "{c} Design")
+      expect owns(client(["Design"]), held) == is_trade_sign
+      expect owns(client(["{c} Design"]), held)
+    }
+  }
 }
 
 expect Owner.of(each("", " ", "& .", "\u{200b}")) fails :blank

@@ -1,10 +1,12 @@
 #!/usr/bin/env python3
 # Holds the built command against the demo's registers, in every alphabet and style: a name that's
-# spelled just like a live mark must never come out clear.
+# spelled just like a live mark must never come out clear, and a styled letter counts as what it shows.
 import collections
+import contextlib
 import os
 import pathlib
 import random
+import re
 import subprocess
 import sys
 import unicodedata
@@ -30,19 +32,47 @@ def screen(names, *options):
         capture_output=True, encoding="utf-8", timeout=120)
 
 
-# With no requests, the report lists a name's spellings. Whichever searches would check them all have
-# to find the identical mark, so one of them must begin the key that the register files it under.
+def spellings_of(names):
+    """With no requests, the report lists each name's spellings, beginning with its key."""
+    found = []
+    for start in range(0, len(names), 2000):
+        run = screen(names[start:start + 2000], "--national-requests=0", "--international-requests=0")
+        assert run.returncode == 1, run.stderr
+        found += [section.split("not searched):\n")[1].split() for section in run.stdout.split("\n\n== ")[:-2]]
+    return found
+
+
+# Whichever searches would check a name's spellings have to find the identical mark, so one of those
+# must begin the key that the register files it under.
 names = [name for c in CHARACTERS for name in (f"x{c}y", f"e{c}")]
-missed = []
-for start in range(0, len(names), 2000):
-    batch = names[start:start + 2000]
-    run = screen(batch, "--national-requests=0", "--international-requests=0")
-    assert run.returncode == 1, run.stderr
-    for name, section in zip(batch, run.stdout.split("\n\n== ")[:-2], strict=True):
-        spellings = section.split("not searched):\n")[1].split()
-        if not any(map(key_of(name).startswith, spellings)):
-            missed.append(name)
+missed = [name for name, spellings in zip(names, spellings_of(names), strict=True)
+          if not any(map(key_of(name).startswith, spellings))]
 assert not missed, f"{len(missed)} names would miss their marks, such as {missed[::len(missed) // 9 + 1]}"
+
+
+def shown_by(c):
+    """Returns what a character in one of README.md's styles shows, going by Unicode's name for it."""
+    name = unicodedata.name(c, "")
+    if match := re.fullmatch(r".*(?:CIRCLED|SQUARED).* LATIN \w+ LETTER (\w)", name):
+        return match[1]
+    if match := re.fullmatch(r"LATIN (?:LETTER SMALL CAPITAL|SMALL CAPITAL LETTER) (.*)", name):
+        with contextlib.suppress(KeyError):
+            return unicodedata.lookup(f"LATIN SMALL {'LIGATURE' if match[1] == 'OE' else 'LETTER'} {match[1]}")
+    if re.search("CIRCLED.* (DIGIT|NUMBER) ", name):
+        return str(int(unicodedata.numeric(c)))
+    if "\U0001f100" <= c and (match := re.fullmatch(r"(?:NEGATIVE )?SQUARED ([A-Z]{2,4})", name)):
+        return match[1]
+    if name.startswith(("ARABIC", "HEBREW", "KANGXI")) and unicodedata.decomposition(c):
+        return unicodedata.normalize("NFKC", c)
+    if name.startswith("COMBINING ENCLOSING") or c in "™®©":
+        return ""
+    return None
+
+
+styled = [(c, shown) for c in CHARACTERS if (shown := shown_by(c)) is not None]
+keys = [[spellings[0] for spellings in spellings_of([f"x{each}y" for each in side])] for side in zip(*styled)]
+lost = [c for (c, _), key, expected in zip(styled, *keys, strict=True) if key != expected]
+assert len(styled) > 1400 and not lost, f"{len(lost)} of {len(styled)} styled characters are misread: {''.join(lost)}"
 
 # Real searches, for names that mix kinds of character, however rare, or that have just one kind.
 rng = random.Random(1)
