@@ -64,7 +64,21 @@ own spelling, which keeps them all: `cœur` beside `coeur`. It's what the demo's
 name, so it also has no marks on its letters, and Чайка gets `чаика`. It's one more variation, and is
 searched for, checked and reported like the first. The studio's rules aren't applied to it.
 
-**Coeur may still miss CŒUR,** since only a name that has such a letter gets a second spelling.
+**Coeur may still miss CŒUR,** since only a name that has such a letter gets a second spelling. In the
+same way, Metro may miss ᴍᴇᴛʀᴏ and 🅼ETRO, at a register that doesn't know those styles.
+
+In names, marks, owners and rules, these count as the letters or digits that they show:
+
+- Circled, squared and small-capital Latin letters, as in Ⓜ, 🅜, 🄼, 🅼, 🆗 and ᴍ.
+- Circled digits, as in ① and ❶. A circle, a keycap or another mark that encloses one counts for nothing.
+- Mathematical, wide, narrow, raised and lowered forms, and ligatures, as in 𝐊, Ｋ, ｶ, ², ₂ and ﬁ.
+- Arabic and Hebrew presentation forms and the Kangxi radicals, which text from a PDF often has.
+
+™, ® and © stay symbols, and so do other signs, such as ⒜, ㋐, ㈱, flags and the CJK radicals that
+aren't Kangxi's. A letter that only looks like another, such as Cyrillic о, isn't that letter.
+
+The demo's registers see no letter at all in a name such as 🅼🅴🆃🆁🅾, so no search could find an identical
+mark. Such a name does find METRO, but it always has a variation that's "not searched", and the WARNING.
 
 ## Looking deeper
 
@@ -178,7 +192,7 @@ tested, and a letter that's dropped or changed there can hide even an exact matc
 | Every mark in a full or capped answer is compared with every name, even if the register failed afterward. None is made up, or put down to the wrong register. | Choosing the searches, and so which marks are found. |
 | Each registration that was found and resembles a name by 65% or more is listed under it, counted as not shown or counted as the client's, just once. No other is. A mark's resemblance is at least 90% for the same words, 70% for a key word and 65% for a variation, as above. | Splitting names into words and telling which are common, the rest of measuring resemblance, and that it's the figure printed under Match. The edit distance is tested against a slow model. |
 | A mark that was found is marked CONFLICT just when it's an exact match, shares a class and is live, which means any status but the seven dead ones in NOTES.md. Conflicts come first and are never cut or left out. The rest go by score, and are cut just to fit `--top`. | The scores, the order of ties, and which version is listed when a registration that's no conflict changed between answers. |
-| A close mark is left out just when its owner has the same letters and digits as a `--client`, unless it's a conflict or the owner has an unreadable character. Any other close mark is listed unless `--top` is full, and the client's marks take up none of that. `--client` changes no score, order or choice between a registration's versions. | Telling that a character is unreadable. That `--client` changes no search, and so no gap or exit code, is tested by running with and without it. |
+| A close mark is left out just when its owner has the same letters and digits as a `--client`, and the same symbols that show letters, unless it's a conflict or the owner has an unreadable character. Any other close mark is listed unless `--top` is full, and the client's marks take up none of that. `--client` changes no score, order or choice between a registration's versions. | Telling that a character is unreadable, or that a symbol shows letters. That `--client` changes no search, and so no gap or exit code, is tested by running with and without it. |
 | Each name on the command line has a section, made from both registers' answers. It has a row for each listed mark, with its name, status, register and number, the counts of those not shown and left out, and each unchecked variation and pattern. | The proof has the table's cells, and not how they're laid out. The other columns, that a count of 0 gets no line, the WARNING, the reasons printed for gaps and the search log are only tested. |
 | That report is all that goes to standard output, and the exit code is 0 if it has no unchecked variation or pattern, and 1 if it has. If it can't be written, the code is 3. A name, owner, rules file or address that's refused gives 2, and a name that's just a number from 1 to 45 is always refused. | Reading the options, the rules file and the registers' addresses, that good ones are accepted, and what else is refused, such as one address for both. |
 | A register is sent no more requests than its own option allows, counting those that failed. None is retried by the HTTP client, follows a redirect or leaves its connection open. | That the client then puts each request on the wire just once. test/allowance.py counts them at registers that hang up and redirect. |

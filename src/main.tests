@@ -585,6 +585,20 @@ test "a styled name or mark conflicts with the letters that it shows" {
   })
 }
 
+test "a name that a register may see no letter in finds its plain mark, and is never clear" {
+  with_registers(() => {
+    run = screen_beside("GO GO", "🅶🅾 🅶🅾")
+    expect rows_of(run.stdout) == [conflict_with("GO GO")] and run.exit_code == 1
+    expect section_of("🅶🅾 🅶🅾", run).ends_with("""
+      Variations checked at both registers: 1 of 2.
+      WARNING: the name's own spelling wasn't checked, so an exact match may be missing.
+      Not checked (national: not searched; international: not searched):
+        🅶🅾🅶🅾
+
+      """)
+  })
+}
+
 test "a name or an owner may be all in circled letters" {
   expect_refusal("--class 11 --client ⒶⒷ ⓁⓊⓂⓄ", `{}`, "NATIONAL_REGISTER_URL")
 }

@@ -3,6 +3,7 @@
 import system
 import text_search
 import unicode
+import ./styles
 
 // Returns the key of each word in a name.
 pub fn words(name: Str) -> List<Text> {
@@ -39,42 +40,37 @@ pub fn symbols(name: Str) -> List<(Char, Size)> {
   var found = List<(Char, Size)>(), letters: Size = 0
   for at, c in name.char_list().filter(is_separator) {
     letters += fold(parts[at]).char_count()
-    if unicode.is_punctuation_or_symbol(c) { found.push((c, letters)) }
+    if is_symbol_char(c) { found.push((c, letters)) }
   }
 
   found
 }
 
-pub fn is_symbol(text: Str) -> Bool {
-  text.char_list() is [c] and unicode.is_punctuation_or_symbol(c)
+// Returns the symbols in a name that show letters, though its key leaves them out, as it does ㈱
+// and ⒜. Those that only say that a name is a trademark aren't among them.
+pub fn lettered_symbols(name: Str) -> List<Char> {
+  name.char_list().filter(c => {
+    is_symbol_char(c)
+      and c is not '™' | '℠' | '🅪'..='🅬'
+      and (c is '🇦'..='🇿' or unicode.script(c) is :han or key(unicode.nfkc("{c}")) != "")
+  })
 }
 
-fn is_separator(c: Char) -> Bool {
-  c.is_space() or c.is_unsafe_to_print() or unicode.is_punctuation_or_symbol(c)
+pub fn is_symbol(text: Str) -> Bool { text.char_list() is [c] and is_symbol_char(c) }
+
+fn is_symbol_char(c: Char) -> Bool {
+  unicode.is_punctuation_or_symbol(c) and not styles.is_letter_in_disguise(c)
 }
+
+fn is_separator(c: Char) -> Bool { c.is_space() or c.is_unsafe_to_print() or is_symbol_char(c) }
 
 // Symbols have to be gone before this, since it would spell ™ as "tm". Spelling a character out can
 // also bring in new separators, as it does for ½.
 fn fold(word: Str) -> Text {
   var folded = ""
-  for c in text_search.fold(unicode.name_key(without_styles(word))).chars {
+  for c in text_search.fold(unicode.name_key(styles.remove(word))).chars {
     if not is_separator(c) and not unicode.is_default_ignorable(c) { folded.push_char(c) }
   }
 
   folded
-}
-
-// Spells ₂ as 2, 𝐊 as K and ｶ as カ. Other scripts are left alone, since NFKC would take some of
-// their everyday letters apart, such as Thai's ำ, and a register wouldn't find them that way.
-fn without_styles(word: Str) -> Text {
-  var plain = ""
-  for c in word.chars {
-    if unicode.script(c) is :common | :latin | :greek | :katakana {
-      plain.add(unicode.nfkc("{c}"))
-    } else {
-      plain.push_char(c)
-    }
-  }
-
-  plain
 }

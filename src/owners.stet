@@ -1,5 +1,5 @@
 // Tells the client's own marks from other people's. Owners are told apart only by name, which is
-// compared as a mark's name is.
+// compared as a mark's name is, except that a symbol that shows letters counts.
 import ./names
 import ./searches { Mark }
 
@@ -28,12 +28,15 @@ pub fn Owner.of(name: Str) -> Owner {
 // An owner that has lost a letter could be anyone, so it's never taken for the client.
 pub fn owns(client: [Owner], mark: Mark) -> Bool {
   claim result
-    == (mark.owner is some(owner)
-      and not names.is_damaged(owner)
-      and any company in client { names.key(company.name) == names.key(owner) })
+    == (mark.owner is some(owner) and not names.is_damaged(owner) and any company in client {
+      names.key(company.name) == names.key(owner)
+        and names.lettered_symbols(company.name) == names.lettered_symbols(owner)
+    })
 
   if client.is_empty() { return false }
   owner = mark.owner else return false
   key = names.key(owner)
-  client.any(company => company.key == key) and not names.is_damaged(owner)
+  not names.is_damaged(owner) and client.any(company => {
+    company.key == key and names.lettered_symbols(company.name) == names.lettered_symbols(owner)
+  })
 }

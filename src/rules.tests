@@ -38,6 +38,12 @@ test "common words ignore case, accents and styles" {
     == Set.of(["the", "cafe", "24", "co"])
 }
 
+test "a styled letter in a rule is a letter, and ™ is still a symbol" {
+  text = `{"sounds": [{"alike": ["Ⓒ", "ᴋ"]}, {"alike": ["™", "🆃ᴍ"]}], "common_words": ["Ⓣⓗⓔ"]}`
+  expect swaps_in("🅲at", text) == ["0..1 k"] and parse(text).common_keys() == Set.of(["the"])
+  expect parse(text).symbols("ⒸⒶ™") == [Symbol { at: 2, spellings: [['t', 'm']] }]
+}
+
 test "a common word has to be exactly one word" {
   entry = each("", " ", "&", "\u{301}", "of the", "e-shop", "l'eau", "of\u{a0}the")
   expect parse(`{"common_words": ["the", "_"]}`.replace("_", entry)) fails json.Error { .. }
