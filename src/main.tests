@@ -19,6 +19,7 @@ shared type Registers {
   spoiler: Text? = none,          // the number of a mark that spoils any answer that matches it
   national_answer: Text? = none,  // what that register sends, whatever it's asked
   caps_substrings: Bool = false,  // whether it has too many marks for any substring search
+  crowded: List<Text> = [],       // it caps any search that covers two of these keys
   requests: Map<Text, Int> = Map(),
 }
 
@@ -30,17 +31,14 @@ Registers is Peers {
       return FakeResponse { body }
     }
 
-    if request.peer == "national" and @caps_substrings and request.query.has("substring") {
+    is_too_wide = (@caps_substrings and request.query.has("substring"))
+      or @crowded.count(key => finds(request, key)) >= 2
+    if request.peer == "national" and is_too_wide {
       return FakeResponse { body: `{"total": 500, "marks": []}` }
     }
 
     held = if request.peer == "national" { @national } else { @international }
-    found = held.filter(each => {
-      key = filed_under(each.name)
-      if request.query.get("prefix") is some(start) { return key.starts_with(start) }
-      key.contains(request.query.get("substring") else panic("there are two kinds of search"))
-    })
-
+    found = held.filter(each => finds(request, filed_under(each.name)))
     if found.any(each => each.number == @spoiler) {
       return FakeResponse { body: `{"total": 1, "marks": null}` }
     }
@@ -48,6 +46,11 @@ Registers is Peers {
     marks = json.encode(copy found.first_items(@cap))
     FakeResponse { body: "\{\"total\": {found.size}, \"marks\": {marks}\}" }
   }
+}
+
+fn finds(request: PeerRequest, key: Str) -> Bool {
+  if request.query.get("prefix") is some(start) { return key.starts_with(start) }
+  key.contains(request.query.get("substring") else panic("there are two kinds of search"))
 }
 
 // This is `key_of` in demo/registers.py.
@@ -609,6 +612,50 @@ test "a circled letter tells the client from a rival" {
     Peers.international = []
     expect shortlist_of("Lumo", run_screen("--client 'Ⓐ Design' Lumo"))
       == ["N1 85%", "Left out as the client's own: 1 close mark."]
+  })
+}
+
+// ## As many names as requests
+
+const demo_rules: [u8] = embed "../demo/rules.json"
+
+// Screens with the demo's rules, where only the national register has marks.
+fn run_demo(held: [Str], names: [Text]) -> CommandResult {
+  write_file("rules.json", demo_rules)
+  Peers.national = List.filled_by(held.size, at => mark("N{at + 1}", held[at]))
+  Peers.international = []
+  run_screen(names.map(name => "'{name}'").join(" "))
+}
+
+fn lumora_family() -> List<Text> {
+  "ABCDEFGHIJKLMNOPQRST".char_list().map(letter => "Lumora {letter}x") + ["Lumora Pro"]
+}
+
+test "names with five letters in common share a search, even with no request to spare" {
+  with_registers(() => {
+    run = run_demo(["LUMORA PRO"], lumora_family())
+    expect rows_of(section_of("Lumora Pro", run)) == [conflict_with("LUMORA PRO")]
+    expect lumora_family().sum(name => count_after("registers: ", section_of(name, run))) == 361
+    expect run.exit_code == 0
+  })
+}
+
+test "once a shared search is capped, the other requests go to the names' own spellings" {
+  with_registers(() => {
+    Peers.crowded = lumora_family().map(name => filed_under(name))
+    run = run_demo(["LUMORA PRO"], lumora_family())
+    expect searches_in(run, "national")[0].contains("capped")
+    expect searches_in(run, "national")[1..]
+      == Peers.crowded[..19].map(key => "prefix {key} full: 0 marks")
+    expect run.stdout.count("WARNING") == 2 and run.exit_code == 1
+  })
+}
+
+test "names with only four letters in common get their own searches" {
+  with_registers(() => {
+    names = "abcdefghijklmnopqrst".char_list().map(letter => "lumo{letter}{letter}")
+    run = run_demo([], names)
+    expect searches_in(run, "national") == names.map(key => "prefix {key} full: 0 marks")
   })
 }
 
