@@ -129,6 +129,44 @@ test "with a request for each name, every own spelling that could be checked is"
   }
 }
 
+fn has_five_in_common(keys: [Text]) -> Bool {
+  keys.any(key => {
+    List
+      .filled_by(max(key.size - 4, 0), at => "{key[at..at + 5]}")
+      .any(run => keys.count(other => other.contains(run)) >= 2)
+  })
+}
+
+// With a word on either side, these make names that have five letters in common, or just under.
+type Root = lumor | lumo | nord | nordika
+type Budget = Int where 1 <= it <= 6
+
+test "with no request to spare, names that are alike share a search until one has fallen short" (
+  names: [(Word, Root, Word); 5],
+  is_crowded: [Bool; 5],
+  failing: [Bool; 6],
+  budget: Budget,
+) {
+  spelled = names.map(((before, root, after)) => spell(before)[1..] + root.name + spell(after)[1..])
+  keys = Set.of(spelled).keys()
+  held: List<Text> = List.filled_by(5, at => if is_crowded[at] { spelled[at] } else { "x" })
+  variations = keys.flat_map(key => candidate(key).variations(1))
+  attempts = plan(variations, held, 1, budget, failing[..each(0, 6)])
+  for at, attempt in attempts {
+    waiting = keys.filter(key => not had_its_chance(key, attempts[..at]))
+    if budget - at > waiting.size { continue }
+    is_own = keys.any(key => attempt.search == prefix(key))
+    short = attempts[..at].filter(a => a.outcome is not :full(_))
+    if short.any(a => keys.count(key => a.search.covers(key)) >= 2) {
+      expect is_own
+    } else if short.is_empty() and has_five_in_common(waiting) {
+      expect waiting.count(key => attempt.search.covers(key)) >= 2
+    } else if not has_five_in_common(keys) {
+      expect is_own
+    }
+  }
+}
+
 // Whether the name was checked, or else was asked for as narrowly as it can be.
 fn had_its_chance(key: Str, attempts: [Attempt]) -> Bool {
   coverage.status(:exactly(key), attempts) is :checked or attempts.any(a => a.search == prefix(key))
