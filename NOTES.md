@@ -49,6 +49,10 @@
 - The names' own spellings are searched first, and a request is kept back for each. One whose search
   failed waits until the others have had their turn. After them, variations with fewer changes weigh
   more.
+- With no request to spare, unchecked names that have five letters or digits in a row in common get a
+  shared search first, which can cost one name its request. That stops at a register once any search
+  that covers several names has been capped, been rejected or failed there. A name's two spellings
+  aren't several names, and nor is a name that's given twice.
 - With `--deep`, patterns get the requests that are left once no search could check another
   variation, until none could check another pattern. All names' patterns weigh the same, and a search
   is chosen by how many it would check and how likely it is to return in full. The count of failures

@@ -8,6 +8,9 @@ import ./variations { Variation }
 // A longer substring is seldom any more selective. A prefix can be of any length.
 const longest_substring = 8
 
+// Names with this many letters in a row in common are worth a request that's kept back for one.
+const shortest_shared = 5
+
 const max_tries_of_a_search = 2
 
 // Returns none once no search is worth a request.
@@ -16,15 +19,17 @@ pub fn next_search(variations: [Variation], attempts: [Attempt], requests_left: 
 
   // An exact match matters most, so the names' own spellings come first, and a request is kept back
   // for each one's narrowest search.
-  own_keys = Set.of(open.filter_map(v => {
-    if v.changes == 0 and not is_used_up(narrowest(v.key), attempts) { v.key } else { none }
-  })).keys()
+  waiting = open.filter(v => v.changes == 0 and not is_used_up(narrowest(v.key), attempts))
+  own_keys = Set.of(waiting.map(v => v.key)).keys()
 
   // A name whose searches failed waits for the others, or it could use up their requests, or get
   // the register left alone before they're asked for.
   fewest_failures = own_keys.map(key => failures(key, attempts)).min()
   due_keys = own_keys.filter(key => failures(key, attempts) == fewest_failures)
-  if due_keys.first() is some(key) and requests_left <= own_keys.size { return narrowest(key) }
+  if due_keys.first() is some(key) and requests_left <= own_keys.size {
+    if has_sharing_failed(variations, attempts) { return narrowest(key) }
+    return shared_search(waiting, attempts) else narrowest(key)
+  }
 
   best = best_search(weigh_searches(open), attempts, search => {
     due_keys.is_empty() or due_keys.any(key => search.covers(key))
@@ -32,6 +37,25 @@ pub fn next_search(variations: [Variation], attempts: [Attempt], requests_left: 
 
   // Even if a name can't be checked, the part of the results that comes back may hold its match.
   best else due_keys.first().map(key => narrowest(key))
+}
+
+// Returns the best search for several of these names at once, if any are enough alike.
+fn shared_search(spellings: [Variation], attempts: [Attempt]) -> Search? {
+  var weights = weigh_searches(spellings)
+
+  // An own spelling weighs 1, so this drops the many searches that cover just one.
+  weights.retain((search, weight) => weight > 1.0 and search.text.char_count() >= shortest_shared)
+  best_search(weights, attempts, search => covers_several_names(search, spellings))
+}
+
+fn has_sharing_failed(variations: [Variation], attempts: [Attempt]) -> Bool {
+  attempts.any(a => a.outcome is not :full(_) and covers_several_names(a.search, variations))
+}
+
+// A name's two spellings count as one name.
+fn covers_several_names(search: Search, variations: [Variation]) -> Bool {
+  covered = variations.filter(v => v.changes == 0 and search.covers(v.key))
+  Set.of(covered.map(v => v.second_of else v.key)).size >= 2
 }
 
 // Returns none once no search could check another of the patterns.

@@ -122,11 +122,12 @@ test "with a request for each name, every own spelling that could be checked is"
   keys = [spell(first), spell(second)]
   held = others.map(word => spell(word))
   attempts = plan(keys.flat_map(key => candidate(key).variations(2)), held, 1, each(2, 3, 4))
-  for key in keys {
-    if held.count(other => other.starts_with(key)) <= 1 {
-      expect coverage.status(:exactly(key), attempts) is :checked
-    }
-  }
+  missed = keys.filter(key => {
+    held.count(other => other.starts_with(key)) <= 1
+      and coverage.status(:exactly(key), attempts) is not :checked
+  })
+
+  expect missed.size <= requests_lost(keys, attempts)
 }
 
 fn has_five_in_common(keys: [Text]) -> Bool {
@@ -135,6 +136,17 @@ fn has_five_in_common(keys: [Text]) -> Bool {
       .filled_by(max(key.size - 4, 0), at => "{key[at..at + 5]}")
       .any(run => keys.count(other => other.contains(run)) >= 2)
   })
+}
+
+// One name may lose its request, if a search for five letters that names share fell short.
+fn requests_lost(keys: [Text], attempts: [Attempt]) -> Int {
+  fell_short = attempts.any(a => {
+    a.outcome is not :full(_)
+      and a.search.text.size >= 5
+      and Set.of(keys).count(key => a.search.covers(key)) >= 2
+  })
+
+  if fell_short { 1 } else { 0 }
 }
 
 // With a word on either side, these make names that have five letters in common, or just under.
@@ -167,6 +179,33 @@ test "with no request to spare, names that are alike share a search until one ha
   }
 }
 
+fn own_spellings(names: [Str]) -> List<Variation> {
+  names.flat_map(name => candidate(name).variations(0))
+}
+
+test "a name's two spellings, or a name that's given twice, aren't several names" {
+  variations = own_spellings(["Smørrebrød", "SMØRREBRØD"])
+  expect plan(variations, [], 5, 2).map(a => a.search)
+    == [prefix("smorrebrod"), prefix("smørrebrød")]
+
+  // So a capped search for both doesn't keep other names from sharing one.
+  capped = ask(substring("rrebr"), ["rrebr"], 0)
+  expect next_search(variations + own_spellings(["Lumora Ax", "Lumora Bx"]), [capped], 4)
+    == prefix("lumora")
+}
+
+test "names share a search for their second spellings too" {
+  variations = own_spellings(["Чайка Один", "Чайка Два", "Чайка Три"])
+  expect plan(variations, [], 5, 2).map(a => a.search) == [prefix("чайка"), prefix("чаика")]
+}
+
+test "a shared search that fell short while requests were to spare counts too" {
+  variations = own_spellings(["Lumora Ax", "Lumora Bx", "Nordika Ax", "Nordika Bx"])
+  outcome = each(searches.Outcome.rejected, :capped(Page { total: 9, marks: [] }))
+  expect next_search(variations, [Attempt { search: prefix("nord"), outcome }], 4)
+    == prefix("lumoraax")
+}
+
 // Whether the name was checked, or else was asked for as narrowly as it can be.
 fn had_its_chance(key: Str, attempts: [Attempt]) -> Bool {
   coverage.status(:exactly(key), attempts) is :checked or attempts.any(a => a.search == prefix(key))
@@ -180,7 +219,8 @@ test "with a request for each name, each has its chance whichever requests fail"
   keys = names.map(word => spell(word))
   variations = keys.flat_map(key => candidate(key).variations(1))
   attempts = plan(variations, others.map(word => spell(word)), 1, each(3, 4, 5), failing)
-  expect keys.all(key => had_its_chance(key, attempts))
+  expect Set.of(keys).count(key => not had_its_chance(key, attempts))
+    <= requests_lost(keys, attempts)
 }
 
 // A survey ends after four failures in a row.

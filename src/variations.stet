@@ -48,7 +48,11 @@ pub fn Candidate.of(name: Str, classes: [Class], rules: Rules) -> Candidate {
 }
 
 // A key, and the fewest changes that lead to it. The name's own spellings are those with none.
-pub data Variation { key: Text, changes: Int }
+pub data Variation {
+  key: Text,
+  changes: Int,
+  second_of: Text? = none,  // If this is a name's second spelling, that's its first.
+}
 
 // The start of a variation. The name's letters from `next` on haven't been spelled yet. Symbols in
 // a row all come before the same letter, so `next_symbol` says which of those have been passed.
@@ -59,7 +63,7 @@ type Stem { text: Text, next: Size, next_symbol: Size = 0 }
 pub fn Candidate.variations(self, max_changes: Size) -> List<Variation> {
   // Were an own spelling left out, it could go unsearched with no gap to show for it.
   claim result.has(Variation { key: @key, changes: 0 })
-  claim @second_key == "" or result.has(Variation { key: @second_key, changes: 0 })
+  claim @second_key == "" or any own in result { own.key == @second_key and own.changes == 0 }
   claim every variation in result { variation.key != "" }
 
   var fewest_changes = Map<Text, Int>.of_pairs([(@key, 0)])
@@ -79,7 +83,10 @@ pub fn Candidate.variations(self, max_changes: Size) -> List<Variation> {
     changes += 1
   }
 
-  fewest_changes.map((key, fewest) => Variation { key, changes: fewest })
+  fewest_changes.map((key, fewest) => {
+    second_of: Text? = if key == @second_key and key != @key { @key } else { none }
+    Variation { key, changes: fewest, second_of }
+  })
 }
 
 fn Candidate.with_another_change(self, stems: Set<Stem>) -> Set<Stem> {
