@@ -16,10 +16,12 @@ shared type Registers {
   national: List<Mark> = [],
   international: List<Mark> = [],
   cap: Int = 2,
-  spoiler: Text? = none,          // the number of a mark that spoils any answer that matches it
-  national_answer: Text? = none,  // what that register sends, whatever it's asked
-  caps_substrings: Bool = false,  // whether it has too many marks for any substring search
-  crowded: List<Text> = [],       // it caps any search that covers two of these keys
+  spoiler: Text? = none,           // the number of a mark that spoils any answer that matches it
+  national_answer: Text? = none,   // what that register sends, whatever it's asked
+  caps_substrings: Bool = false,   // whether it has too many marks for any substring search
+  crowded: List<Text> = [],        // it caps any search that covers two of these keys
+  shortest: Int = 0,               // it gives a 504 for any shorter search
+  fails_substrings: Bool = false,  // whether it gives a 500 for every substring search
   requests: Map<Text, Int> = Map(),
 }
 
@@ -29,6 +31,16 @@ Registers is Peers {
     @requests.increment(request.peer)
     if request.peer == "national" and @national_answer is some(body) {
       return FakeResponse { body }
+    }
+
+    if request.peer == "national" {
+      if request.query.any((_, text) => text.size < @shortest) {
+        return FakeResponse { status: 504 }
+      }
+
+      if @fails_substrings and request.query.has("substring") {
+        return FakeResponse { status: 500 }
+      }
     }
 
     is_too_wide = (@caps_substrings and request.query.has("substring"))
@@ -656,6 +668,27 @@ test "names with only four letters in common get their own searches" {
     names = "abcdefghijklmnopqrst".char_list().map(letter => "lumo{letter}{letter}")
     run = run_demo([], names)
     expect searches_in(run, "national") == names.map(key => "prefix {key} full: 0 marks")
+  })
+}
+
+// ## Busy registers
+
+test "a register that fails short searches is asked for each name before it's given up" {
+  with_registers(() => {
+    Peers.shortest = 6
+    names: List<Text> = ["Quicksilver", "Kwiklite", "Nordika", "Lumora"]
+    run = run_demo(["QUICKSILVER", "KWIKLITE", "NORDIKA", "LUMORA"], names)
+    for at, name in names {
+      expect rows_of(section_of(name, run))
+        == ["100 CONFLICT same live {name.upper_ascii()} national N{at + 1} 11 Acme"]
+    }
+  })
+}
+
+test "so is one that fails every substring search" {
+  with_registers(() => {
+    Peers.fails_substrings = true
+    expect rows_of(run_demo(["KWIKLITE"], ["Kwiklite"]).stdout) == [conflict_with("KWIKLITE")]
   })
 }
 
