@@ -15,6 +15,15 @@ const max_tries_of_a_search = 2
 
 // Returns none once no search is worth a request.
 pub fn next_search(variations: [Variation], attempts: [Attempt], requests_left: Int) -> Search? {
+  // A register that's failing is asked for a name itself, while there's one left to ask for.
+  claim if attempts.last() is some(last)
+      and last.outcome is :failed(_)
+      and any v in variations { is_unasked(v, attempts) } {
+    result is some(search)
+      and search.kind is :prefix
+      and any v in variations { is_unasked(v, attempts) and v.key == search.text }
+  }
+
   open = variations.filter(v => coverage.status(:exactly(v.key), attempts) is not :checked)
 
   // An exact match matters most, so the names' own spellings come first, and a request is kept back
@@ -37,6 +46,13 @@ pub fn next_search(variations: [Variation], attempts: [Attempt], requests_left: 
 
   // Even if a name can't be checked, the part of the results that comes back may hold its match.
   best else due_keys.first().map(key => narrowest(key))
+}
+
+// Whether this is an own spelling that's unchecked, and hasn't been tried whole as a prefix.
+spec fn is_unasked(variation: Variation, attempts: [Attempt]) -> Bool {
+  variation.changes == 0
+    and coverage.status(:exactly(variation.key), attempts) is not :checked
+    and not any a in attempts { a.search.kind is :prefix and a.search.text == variation.key }
 }
 
 // Returns the best search for several of these names at once, if any are enough alike.

@@ -239,6 +239,20 @@ test "a name that no failure touches has its chance before other names fail four
   }
 }
 
+test "if a register answers only names' own searches, it never fails twice before all are checked" (
+  names: [Word; 3],
+) {
+  keys = names.map(word => spell(word))
+  variations = keys.flat_map(key => candidate(key).variations(2))
+  var attempts = List<Attempt>()
+  while not keys.all(key => is_checked(:exactly(key), attempts)) {
+    search = next_search(variations, attempts, 20 - attempts.size) else panic("a name is left")
+    is_own = keys.any(key => search == prefix(key))
+    expect is_own or attempts.last()?.outcome is none | some(:full(_))
+    attempts.push(Attempt { search, outcome: if is_own { :full([]) } else { :failed("504") } })
+  }
+}
+
 test "a few searches check dozens of variations, even in a crowded register" {
   syllables = "ka ko qui kwi ck li ly te ght lite light ma ra son ic ex ta ne vo ri".words().list()
   var rng = random.new(1)
