@@ -91,6 +91,9 @@
   narrower searches may follow.
 - A search that a register rejects is taken to be too wide, so no wider one is tried. If it was
   really too long, its variations and patterns stay unchecked, with requests to spare.
+- After a search fails, that register's next one is a name's whole own spelling, as a prefix, so long
+  as one is both unchecked there and not yet tried that way. Of those, the one that the fewest failed
+  searches covered goes first. A search that's capped or rejected hasn't failed.
 - A search that fails is tried at most once more. After four failures in a row, or a Retry-After of
   over a minute, that register gets no more requests. A shorter Retry-After is waited out, and the
   next request waits at least a second for each failure in a row. A Retry-After counts on any

@@ -26,6 +26,14 @@ pub fn next_search(variations: [Variation], attempts: [Attempt], requests_left: 
 
   open = variations.filter(v => coverage.status(:exactly(v.key), attempts) is not :checked)
 
+  // A failure may mean that the search was too much for the register, and a few more would get it
+  // left alone, so the narrowest searches go next.
+  if attempts.last()?.outcome is some(:failed(_)) {
+    unasked =
+      open.filter(v => v.changes == 0 and not attempts.any(a => a.search == narrowest(v.key)))
+    if unasked.min_by(v => failures(v.key, attempts)) is some(v) { return narrowest(v.key) }
+  }
+
   // An exact match matters most, so the names' own spellings come first, and a request is kept back
   // for each one's narrowest search.
   waiting = open.filter(v => v.changes == 0 and not is_used_up(narrowest(v.key), attempts))

@@ -81,8 +81,15 @@ test "a variation with one change weighs more than two with three" {
 test "a search that fails is tried once more, and then another is chosen" {
   variations = candidate("Kodama").variations(2)
   failed = Attempt { search: substring("odama"), outcome: :failed("503") }
-  expect next_search(variations, [failed], 9) == failed.search
-  expect next_search(variations, [failed, failed], 9) is some(other) and other != failed.search
+  own = ask(prefix("kodama"), [], 5)
+  expect next_search(variations, [failed], 9) == own.search
+  expect next_search(variations, [failed, own], 9) == failed.search
+  expect next_search(variations, [failed, own, failed], 9) is some(other) and other != failed.search
+}
+
+test "after a failure, a second spelling is asked for like the first" {
+  failed = Attempt { search: prefix("coeur"), outcome: :failed("504") }
+  expect next_search(candidate("Cœur").variations(2), [failed], 9) == prefix("cœur")
 }
 
 test "after a search is rejected, no wider one is tried" {

@@ -50,7 +50,7 @@ test "each failure in a row adds a second to the wait before the next request" {
 test "a short Retry-After is waited out" {
   seconds = each(45, 60)
   started = Clock.now()
-  survey = survey_with([busy("{seconds}"), empty()])
+  survey = survey_with([busy("{seconds}"), empty(), empty()])
   expect survey.ending == :finished and Clock.now() - started >= 1s * seconds
 }
 
