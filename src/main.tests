@@ -430,6 +430,24 @@ test "a second class isn't taken for a name" {
   expect_refusal("--class 9 12 Kwik", `{}`, each("repeat --class", "#12"))
 }
 
+test "nor is a list of classes" {
+  expect_refusal("--class 9 12,14 Kwik", `{}`, each("repeat --class", "#12,14"))
+  expect_refusal("--class 9 '#12,14' 24/7 1,000 12,46", `{}`, "NATIONAL_REGISTER_URL")
+}
+
+test "a second --rules is refused, before the addresses are looked at" {
+  scenarios.run(
+    main,
+    autostart: false,
+    files: [("rules.json", `{}`), ("french.json", `{}`)],
+    () => {
+      second = each("--rules french.json", "--rules=french.json", "--rules rules.json")
+      run = run_command("--rules rules.json --class 11 {second} Kwiklite")
+      expect run.exit_code == 2 and run.stdout == "" and run.stderr.contains("--rules")
+    },
+  )
+}
+
 test "a number that's no class, or has a # before it, is a name" {
   expect_refusal("--class 9 '#12' 46 0", `{}`, "NATIONAL_REGISTER_URL")
 }
