@@ -470,9 +470,26 @@ test "digits are refused as a name just when --class would take them, wherever t
   })
 }
 
-test "a name with anything but the digits 0 to 9 isn't taken for a class" {
+test "a name with anything but the digits 0 to 9, commas and spaces isn't taken for a class" {
   with_registers(() => {
-    expect run_screen("'{each("+12", "12.", "1 2", " 12", "１２", "٩", "7Up")}'").exit_code == 0
+    expect run_screen("'{each("+12", "12.", "１２", "٩", "7Up", "9,Up")}'").exit_code == 0
+  })
+}
+
+type Number = Int where 0 <= it <= 47
+type Numbers = List<Number> where 1 <= it.size <= 3
+
+test "a list of numbers is refused just when each is a class, however it's spaced" (
+  numbers: Numbers,
+) {
+  with_registers(() => {
+    list = numbers.map(number => "{number}").join(each(",", ", ", " ,\u{a0}", " "))
+    name = each("{list}", "{list},", " {list}", ",0{list} ")
+    since = checkpoint()
+    run = run_screen("Lumo '{name}'")
+    is_classes = numbers.all(number => 1 <= number <= 45)
+    expect run.exit_code == if is_classes { 2 } else { 0 }
+    expect since.outgoing_calls("GET").is_empty() == is_classes
   })
 }
 
