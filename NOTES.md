@@ -34,7 +34,9 @@
   been lost. A mark whose owner has a U+FFFD is never the client's, since it could be another's.
 - A symbol that shows letters, such as ㈱, ⒜ or a flag, tells owners apart, though not marks. ™, ℠ and
   other symbols don't, so A+ Ltd is A Ltd.
-- Leading zeros don't keep a name from looking like a class, so 012 is refused as 12 is.
+- Leading zeros don't keep a name from looking like a class, so 012 is refused as 12 is. Spaces
+  alone make a list of classes too, so "12 14" is refused, and so is "12,".
+- If an option other than `--rules`, `--class` or `--client` is repeated, its last value counts.
 - In comparing the two addresses, a slash just before a query counts as a final one. Nothing else is
   overlooked, not even a host's case or a default port.
 - A name's second spelling is what the demo's registers make of it, without any symbols at its end. So

@@ -39,7 +39,7 @@ of them makes a match exact:
 
 | Option | Default | Meaning |
 |-|-|-|
-| `--rules FILE` | required | The studio's rules |
+| `--rules FILE` | required | The studio's rules. A second `--rules` is refused |
 | `--class N` | required | A Nice class of the goods, from 1 to 45. Repeat it for more |
 | `--client OWNER` | none | Leave out that owner's marks. Repeat it for a client with several companies |
 | `--changes N` | 2 | The most rule changes in one variation. Each step up multiplies the variations |
@@ -47,8 +47,8 @@ of them makes a match exact:
 | `--national-requests N`, `--international-requests N` | 20 | The most requests to send to that register, for all the names together |
 | `--top N` | 20 | How many marks to list for each name. The rest are counted, and a conflict is never cut |
 
-A name that's just a number from 1 to 45 is refused, since `--class 9 12` would otherwise screen "12"
-and leave class 12 out. To screen such a name, write `'#12'`.
+A name that's only numbers from 1 to 45, commas and spaces is refused, since `--class 9 12,14` would
+otherwise screen "12,14" and leave those classes out. To screen such a name, write `'#12,14'`.
 
 It exits with 0 if every variation, and with `--deep` every pattern, was checked, and with 1 if some
 weren't, whatever marks it found. 2 means a mistake in the options, rules or settings, and 3 that the

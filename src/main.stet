@@ -8,6 +8,7 @@ import io
 import settings
 import system
 import tasks
+import unicode
 import web
 import ./coverage
 import ./owners { Owner }
@@ -60,10 +61,14 @@ fn prepare(options: Options) -> Job {
   claim if any name in options.names { name.parse_digits(10) is some(1..=45) } { fails }
   claim if succeeds { result.client.map(owner => owner.name) == options.client }
 
-  // In `--class 9 12`, the 12 is read as a name.
-  if options.names.first_where(name => looks_like_class(name)) is some(name) {
+  // In `--class 9 12`, the 12 is read as a name, and so is a list such as 12,14.
+  if options.names.first_where(name => looks_like_classes(name)) is some(name) {
     advice = "repeat --class for another class, or write '#{name}' to screen that name"
     fail BadInput { message: "the name \"{name}\" looks like a class: {advice}" }
+  }
+
+  if count_rules_options() > 1 {
+    fail BadInput { message: "--rules was given more than once: put all the rules in one file" }
   }
 
   rules_text = io.read(options.rules.path()) catch e { fail BadInput { message: "{e}" } }
@@ -85,8 +90,23 @@ fn prepare(options: Options) -> Job {
   Job { candidates, client, rules: studio_rules, national, international }
 }
 
-fn looks_like_class(name: Str) -> Bool {
-  name.parse_digits(10) is some(number) and Class.of(number) is not none
+// `cli.read` keeps only an option's last value, and can't refuse a repeat of just this one. It
+// takes no separate value that looks like an option, so before a `--`, each of these is the option
+// itself.
+fn count_rules_options() -> Int {
+  arguments = Env.args()
+  end = arguments.find_where(argument => argument == "--") else arguments.size
+  arguments[..end].count(argument => argument == "--rules" or argument.starts_with("--rules="))
+}
+
+fn looks_like_classes(name: Str) -> Bool {
+  if is_class(name) { return true }  // The claim on `prepare` is proved from this case alone.
+  parts = unicode.split_where(name, c => c == ',' or c.is_space()).filter(part => part != "")
+  not parts.is_empty() and parts.all(part => is_class(part))
+}
+
+fn is_class(digits: Str) -> Bool {
+  digits.parse_digits(10) is some(number) and Class.of(number) is not none
 }
 
 fn connect() -> (Connection, Connection) {

@@ -448,6 +448,10 @@ test "a second --rules is refused, before the addresses are looked at" {
   )
 }
 
+test "a name or an owner that's spelled like --rules is no second one" {
+  expect_refusal("--class 11 --client=--rules -- --rules --rules=x", `{}`, "NATIONAL_REGISTER_URL")
+}
+
 test "a number that's no class, or has a # before it, is a name" {
   expect_refusal("--class 9 '#12' 46 0", `{}`, "NATIONAL_REGISTER_URL")
 }
