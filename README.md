@@ -136,7 +136,7 @@ them, with or without `--deep`, and they take up none of `--top`:
     Patterns checked at both registers: 23 of 23.
 
 The whole owner has to match, apart from case, accents, styles, spaces and punctuation. So this takes
-AURORA S.p.A., but not Aurora SpA Holdings or a mark with no owner. The searches, the scores, what's
+AURORA S.p.A., but not Aurora SpA Holdings, Ⓑ Aurora SpA or a mark with no owner. The searches, the scores, what's
 checked and the exit code are the same as without it.
 
 **A CONFLICT is still listed first, even if it's the client's,** as Aurora's Lumora is if you screen
@@ -186,15 +186,16 @@ tested, and a letter that's dropped or changed there can hide even an exact matc
 | Proved | Where the proof stops, and tests take over |
 |-|-|
 | A search counts as returned in full just when its answer was a 200 that could be read, with as many marks as its total, none twice and none malformed. Every well-formed mark in an answer that could be read is kept. | Which URL a search goes to, and which JSON counts as readable or as a well-formed mark. |
-| A name's unchecked variations are exactly those that, at either register, no full search covered. Its own spelling is always one of its variations, and none is empty. | Making the other variations, which is tested against a slow model. |
+| A name's unchecked variations are exactly those that, at either register, no full search covered. Its own spelling is always one of its variations, and so is any second one. None is empty, and a second spelling with no letters is always unchecked. | Making the other variations, which is tested against a slow model. Working out the second spelling, which test/alphabets.py holds against the demo's registers for every character. |
 | A name's unchecked patterns are exactly those that, at either register, no full search covered. If one is called checked, every mark that fits it was found, provided that the registers can be trusted (see below). With `--deep`, there's a pattern for each variation, each key word and, in a name of three characters or more, each character. | Picking out the key words, putting the `*` in its place, and that the patterns are in order, each once, with no others. |
 | A request goes to the patterns only when no search is planned for the variations. | That every name's variations go into that plan. That a run with `--deep` begins with the same searches and loses nothing is tested by running with and without it. |
+| After a search fails, the next one that's planned is an own spelling, whole and as a prefix, if any is unchecked and hasn't been tried that way. | Which of them it is, and when names that are alike share a search. |
 | Every mark in a full or capped answer is compared with every name, even if the register failed afterward. None is made up, or put down to the wrong register. | Choosing the searches, and so which marks are found. |
 | Each registration that was found and resembles a name by 65% or more is listed under it, counted as not shown or counted as the client's, just once. No other is. A mark's resemblance is at least 90% for the same words, 70% for a key word and 65% for a variation, as above. | Splitting names into words and telling which are common, the rest of measuring resemblance, and that it's the figure printed under Match. The edit distance is tested against a slow model. |
 | A mark that was found is marked CONFLICT just when it's an exact match, shares a class and is live, which means any status but the seven dead ones in NOTES.md. Conflicts come first and are never cut or left out. The rest go by score, and are cut just to fit `--top`. | The scores, the order of ties, and which version is listed when a registration that's no conflict changed between answers. |
 | A close mark is left out just when its owner has the same letters and digits as a `--client`, and the same symbols that show letters, unless it's a conflict or the owner has an unreadable character. Any other close mark is listed unless `--top` is full, and the client's marks take up none of that. `--client` changes no score, order or choice between a registration's versions. | Telling that a character is unreadable, or that a symbol shows letters. That `--client` changes no search, and so no gap or exit code, is tested by running with and without it. |
 | Each name on the command line has a section, made from both registers' answers. It has a row for each listed mark, with its name, status, register and number, the counts of those not shown and left out, and each unchecked variation and pattern. | The proof has the table's cells, and not how they're laid out. The other columns, that a count of 0 gets no line, the WARNING, the reasons printed for gaps and the search log are only tested. |
-| That report is all that goes to standard output, and the exit code is 0 if it has no unchecked variation or pattern, and 1 if it has. If it can't be written, the code is 3. A name, owner, rules file or address that's refused gives 2, and a name that's just a number from 1 to 45 is always refused. | Reading the options, the rules file and the registers' addresses, that good ones are accepted, and what else is refused, such as one address for both. |
+| That report is all that goes to standard output, and the exit code is 0 if it has no unchecked variation or pattern, and 1 if it has. If it can't be written, the code is 3. A name, owner, rules file or address that's refused gives 2, and a name that's just a number from 1 to 45 is always refused. | Reading the options, the rules file and the registers' addresses, that good ones are accepted, and what else is refused, such as a list of classes, a second `--rules` or one address for both. |
 | A register is sent no more requests than its own option allows, counting those that failed. None is retried by the HTTP client, follows a redirect or leaves its connection open. | That the client then puts each request on the wire just once. test/allowance.py counts them at registers that hang up and redirect. |
 | When a register turns a search down, its Retry-After header is read. | How long a wait it comes to, and then waiting or leaving the register alone. |
 
@@ -206,10 +207,10 @@ Checked at run time: the options, the names, the rules file and each answer are 
 malformed.
 
 **The registers are taken on trust.** Nothing checks that a register's total is true, or that it reduces
-a name to the same letters as this command does. If it falls short in either, a name can be called
-checked when it wasn't. Cœur is searched for as `coeur`, so an exact match is missed at a register
-that keeps the œ, as the demo's do.
+a name to one of the two spellings that this command does. If it falls short in either, a name can be
+called checked when it wasn't. That could happen at a register that keeps œ but not ø, or whose Unicode
+tables are too old to know one of the name's letters.
 
 The command has never been run against a real register. One with another protocol needs a gateway, or
 its own version of src/register.stet. [NOTES.md](NOTES.md) has the finer rules, and
-[REVIEWS.md](REVIEWS.md) the known bugs.
+[REVIEWS.md](REVIEWS.md) the known gaps.

@@ -1,5 +1,8 @@
 # Reviews
 
+The bugs below have since been fixed. So have four of the gaps: as many names as requests, the two in
+which a failing register is never asked for the name, and a second `--rules`. The other gaps remain.
+
 ## 2027-01-09, at edec64b
 
 Two bugs, in each of which a taken name is reported clear, with exit 0.
