@@ -32,6 +32,7 @@
 ## Other rules
 - A name or a `--client` is refused if it isn't UTF-8 or has a U+FFFD, since one of its letters has
   been lost. A mark whose owner has a U+FFFD is never the client's, since it could be another's.
+- Ⓡ and Ⓒ are the letters R and C, unlike ® and ©, and ﷼ is the Arabic word that it shows.
 - A symbol that shows letters, such as ㈱, ⒜ or a flag, tells owners apart, though not marks. ™, ℠ and
   other symbols don't, so A+ Ltd is A Ltd.
 - Leading zeros don't keep a name from looking like a class, so 012 is refused as 12 is. Spaces
