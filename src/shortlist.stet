@@ -121,7 +121,7 @@ spec fn conflicts(candidate: Candidate, seen: Sighting) -> Bool {
     and any own in candidate.classes { seen.mark.classes.has(own) }
 }
 
-// The 65 is NOTES.md's, and is written out so that it doesn't move with `least_resemblance`.
+// The 65 is README.md's, and is written out so that it doesn't move with `least_resemblance`.
 spec fn is_close(candidate: Candidate, lookup: Lookup, seen: Sighting) -> Bool {
   resemblance.score(candidate, lookup, seen.wording) >= 65
 }
