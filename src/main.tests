@@ -5,6 +5,7 @@ import server/scenarios {
   write_file,
 }
 import unicode
+import ./runs/printed { count_after, rows_of, searches_in, section_of, shortlist_of, unchecked_in }
 import ./samples { Word, mark, owned, rules_text, spell }
 import ./searches { Mark }
 
@@ -125,28 +126,17 @@ test "a registration that's close to two names is listed under each" {
   with_registers(() => { expect run_screen("Kodama Codama").stdout.count(" N2 ") == 2 })
 }
 
-// Returns the part of a report that's about one name.
-fn section_of(name: Str, run: CommandResult) -> Text {
-  from_heading = run.stdout.cut_text("== {name}, in ").1 else panic("{name} has no section")
-  from_heading.cut_text("\n== ").0
-}
-
-fn rows_of(section: Str) -> List<Text> {
-  section.lines().filter(line => line.ends_with("Acme")).map(line => line.words().list().join(" "))
-}
-
 test "each name has its own rows and gaps, from both registers" {
   with_registers(() => {
     names = each("Kodama Lumo", "Lumo Kodama")
     run = run_screen("--national-requests 2 {names}")
-    expect rows_of(section_of("Kodama", run)) == [
+    expect rows_of("Kodama", run) == [
       "100 CONFLICT same live KO-DAMA national N2 11 Acme",
       "50 exact other live Kodama international W1 25 Acme",
     ]
     expect section_of("Kodama", run)
       .ends_with("1 of 3.\nNot checked (national: not searched):\n  codama ckodama\n")
-    expect rows_of(section_of("Lumo", run))
-      == ["100 CONFLICT same live Lumo international W2 11 Acme"]
+    expect rows_of("Lumo", run) == ["100 CONFLICT same live Lumo international W2 11 Acme"]
     expect section_of("Lumo", run).ends_with("both registers: 1 of 1.\n")
     expect run.exit_code == 1
   })
@@ -155,7 +145,7 @@ test "each name has its own rows and gaps, from both registers" {
 test "a row has its mark's status, and its goods by the studio's related classes" {
   with_registers(() => {
     Peers.national = [mark("N1", "Lumo", [9], "pending"), mark("N2", "Lumo", [11], "expired")]
-    expect rows_of(section_of("Lumo", run_screen("Lumo")))[1..] == [
+    expect rows_of("Lumo", run_screen("Lumo"))[1..] == [
       "80 exact related pending Lumo national N1 9 Acme",
       "50 exact same expired Lumo national N2 11 Acme",
     ]
@@ -168,9 +158,9 @@ test "--top says how many marks are listed, 20 by default, and the rest are coun
     Peers.cap = 30
     (option, listed) =
       each(("--top 0", 1), ("--top 3", 3), ("", 20), ("--top 25", 25), ("--top 31", 31))
-    section = section_of("Lumo", run_screen("{option} Lumo"))
-    expect rows_of(section).size == listed and rows_of(section)[0].contains("CONFLICT")
-    expect section.contains("Not shown: {31 - listed} more") == (listed < 31)
+    run = run_screen("{option} Lumo")
+    expect rows_of("Lumo", run).size == listed and rows_of("Lumo", run)[0].contains("CONFLICT")
+    expect section_of("Lumo", run).contains("Not shown: {31 - listed} more") == (listed < 31)
   })
 }
 
@@ -186,8 +176,8 @@ test "a variation inside a mark counts only if --changes allows it" {
     Peers.national = [mark("N1", "KWIKLYTEZONE")]
     Peers.national_answer = "\{\"total\": 1, \"marks\": {json.encode(Peers.national)}\}"
     row = "65 65% same live KWIKLYTEZONE national N1 11 Acme"
-    expect rows_of(section_of("Kwiklite", run_screen("--changes 1 Lumo Kwiklite"))) == [row]
-    expect rows_of(section_of("Kwiklite", run_screen("--changes 0 Lumo Kwiklite"))) == []
+    expect rows_of("Kwiklite", run_screen("--changes 1 Lumo Kwiklite")) == [row]
+    expect rows_of("Kwiklite", run_screen("--changes 0 Lumo Kwiklite")) == []
   })
 }
 
@@ -200,9 +190,7 @@ test "each register has its own allowance, 20 by default" {
     since = checkpoint()
     run = run_screen("{option} Kwiklite")
     expect since.outgoing_calls("GET /marks").size == national + international
-    (_, logs) = run.stdout.cut_text("== Searches of the national")
-    (national_log, _) = (logs else "").cut_text("== Searches of the international")
-    expect national_log.count("rejected") == national
+    expect searches_in(run, "national").count(line => line.contains("rejected")) == national
   })
 }
 
@@ -232,8 +220,7 @@ test "one name's failing searches don't keep another name's exact match from bei
   with_registers(() => {
     Peers.spoiler = "W1"
     run = run_screen("--international-requests {each(2, 20)} {each("Kodama Lumo", "Lumo Kodama")}")
-    expect rows_of(section_of("Lumo", run))
-      == ["100 CONFLICT same live Lumo international W2 11 Acme"]
+    expect rows_of("Lumo", run) == ["100 CONFLICT same live Lumo international W2 11 Acme"]
     expect section_of("Kodama", run).contains("WARNING") and run.exit_code == 1
   })
 }
@@ -271,7 +258,7 @@ test "a name with a subscript or in fancy letters conflicts with its plain spell
   with_registers(() => {
     (name, held) = each(("H₂O", "H2O"), ("𝐊𝐰𝐢𝐤", "KWIK"), ("Lumo Ⅱ", "Lumo II"))
     Peers.national = [mark("N1", held)]
-    expect rows_of(section_of(name, run_screen("'{name}'"))).first()
+    expect rows_of(name, run_screen("'{name}'")).first()
       == "100 CONFLICT same live {held} national N1 11 Acme"
   })
 }
@@ -331,7 +318,7 @@ test "a symbol doesn't hide a match that the rules know of" {
       ("Oak and Ember", "97 97% same live OAK & EMBER national N2 11 Acme\n{by_key_word}"),
       ("Ca$h", "93 93% same live CASH national N3 11 Acme"),
     ] {
-      expect rows_of(section_of(name, run)).join("\n") == rows
+      expect rows_of(name, run).join("\n") == rows
       expect section_of(name, run).ends_with("both registers: 2 of 2.\n")
     }
 
@@ -500,13 +487,11 @@ test "a list of numbers is refused just when each is a class, however it's space
 // Checks a report against the marks that the registers really hold, with none of the program's
 // own reasoning. Each of them is a variation of Kwik, and one is an exact match.
 fn check_report(run: CommandResult) {
-  rows = run.stdout.lines().filter(line => line.ends_with("Acme"))
-  unchecked =
-    run.stdout.lines().filter(line => line.starts_with("  ") and not line.ends_with("Acme"))
+  rows = rows_of("Kwik", run)
+  unchecked = unchecked_in(run)
   for held in Peers.national + Peers.international {
     times_listed = rows.count(row => row.words().has(held.number))
-    is_admitted = unchecked.any(line => line.words().has(held.name))
-    expect times_listed == 1 or (times_listed == 0 and is_admitted)
+    expect times_listed == 1 or (times_listed == 0 and unchecked.has(held.name))
   }
 
   expect rows.find_where(row => row.contains(" W3 ")) is none | some(0)
@@ -569,7 +554,7 @@ test "a name with œ is found whether or not a register keeps that letter" {
     Peers.national = [mark("N1", "CŒUR")]
     Peers.international = [mark("W1", "COEUR")]
     run = run_screen("Cœur")
-    expect rows_of(run.stdout)
+    expect rows_of("Cœur", run)
       == [conflict_with("CŒUR"), "100 CONFLICT same live COEUR international W1 11 Acme"]
     expect run.stdout.contains("both registers: 2 of 2.") and run.exit_code == 0
   })
@@ -580,7 +565,7 @@ test "a name in any alphabet conflicts with a mark that's spelled just like it" 
     name = each("Smørrebrød Æble Łowicz Işık Đông Hawaiʻi Чайка バンダイ 삼성 टाटा".words().list())
     held = each("{name}", unicode.upper(name))
     run = screen_beside(held, name)
-    expect rows_of(run.stdout) == [conflict_with(held)]
+    expect rows_of(name, run) == [conflict_with(held)]
     expect run.stdout.contains("both registers: 2 of 2.") and run.exit_code == 0
   })
 }
@@ -589,7 +574,7 @@ test "a name with no such letter has one spelling" {
   with_registers(() => {
     name = each("Café", "Straße", "Αθήνας", "Lumo™", "Lumo® Pro")
     run = screen_beside(name, name)
-    expect rows_of(run.stdout) == [conflict_with(name)]
+    expect rows_of(name, run) == [conflict_with(name)]
     expect run.stdout.contains("both registers: 1 of 1.") and run.exit_code == 0
   })
 }
@@ -612,7 +597,7 @@ test "a second spelling has a request kept back, and gets the WARNING if it isn'
 
 test "--deep looks for a second spelling inside marks" {
   with_registers(() => {
-    expect rows_of(run_deep(`{}`, ["LE CŒUR"], "Cœur").stdout)
+    expect rows_of("Cœur", run_deep(`{}`, ["LE CŒUR"], "Cœur"))
       == ["90 90% same live LE CŒUR national N1 11 Acme"]
   })
 }
@@ -635,14 +620,14 @@ test "a styled name or mark conflicts with the letters that it shows" {
       ("\u{2f47}本", "日本"),
     )
     run = screen_beside(held, name)
-    expect rows_of(run.stdout) == [conflict_with(held)] and run.exit_code == 0
+    expect rows_of(name, run) == [conflict_with(held)] and run.exit_code == 0
   })
 }
 
 test "a name that a register may see no letter in finds its plain mark, and is never clear" {
   with_registers(() => {
     run = screen_beside("GO GO", "🅶🅾 🅶🅾")
-    expect rows_of(run.stdout) == [conflict_with("GO GO")] and run.exit_code == 1
+    expect rows_of("🅶🅾 🅶🅾", run) == [conflict_with("GO GO")] and run.exit_code == 1
     expect section_of("🅶🅾 🅶🅾", run).ends_with("""
       Variations checked at both registers: 1 of 2.
       WARNING: the name's own spelling wasn't checked, so an exact match may be missing.
@@ -685,7 +670,7 @@ fn lumora_family() -> List<Text> {
 test "names with five letters in common share a search, even with no request to spare" {
   with_registers(() => {
     run = run_demo(["LUMORA PRO"], lumora_family())
-    expect rows_of(section_of("Lumora Pro", run)) == [conflict_with("LUMORA PRO")]
+    expect rows_of("Lumora Pro", run) == [conflict_with("LUMORA PRO")]
     expect lumora_family().sum(name => count_after("registers: ", section_of(name, run))) == 361
     expect run.exit_code == 0
   })
@@ -718,7 +703,7 @@ test "a register that fails short searches is asked for each name before it's gi
     names: List<Text> = ["Quicksilver", "Kwiklite", "Nordika", "Lumora"]
     run = run_demo(["QUICKSILVER", "KWIKLITE", "NORDIKA", "LUMORA"], names)
     for at, name in names {
-      expect rows_of(section_of(name, run))
+      expect rows_of(name, run)
         == ["100 CONFLICT same live {name.upper_ascii()} national N{at + 1} 11 Acme"]
     }
   })
@@ -727,7 +712,7 @@ test "a register that fails short searches is asked for each name before it's gi
 test "so is one that fails every substring search" {
   with_registers(() => {
     Peers.fails_substrings = true
-    expect rows_of(run_demo(["KWIKLITE"], ["Kwiklite"]).stdout) == [conflict_with("KWIKLITE")]
+    expect rows_of("Kwiklite", run_demo(["KWIKLITE"], ["Kwiklite"])) == [conflict_with("KWIKLITE")]
   })
 }
 
@@ -780,7 +765,7 @@ fn run_deep(rules_json: Str, held: [Str], arguments: Str) -> CommandResult {
 test "--deep finds a name inside a mark, and marks that are one letter away" {
   with_registers(() => {
     run = run_deep(`{}`, ["THE LUMORA", "DUMORA", "LUNORA", "LUMRA", "LUCKY FEDORA"], "Lumora")
-    expect rows_of(section_of("Lumora", run)) == [
+    expect rows_of("Lumora", run) == [
       "90 90% same live THE LUMORA national N1 11 Acme",
       "83 83% same live DUMORA national N2 11 Acme",
       "83 83% same live LUNORA national N3 11 Acme",
@@ -802,11 +787,11 @@ test "--deep finds marks by their words, and by a variation inside them" {
       ],
       "'Oak and Ember' 'Kwik Lite'",
     )
-    expect rows_of(section_of("Oak and Ember", run)) == [
+    expect rows_of("Oak and Ember", run) == [
       "90 90% same live EMBER & OAK national N1 11 Acme",
       "70 70% same live EMBER LIGHTING national N2 11 Acme",
     ]
-    expect rows_of(section_of("Kwik Lite", run)) == [
+    expect rows_of("Kwik Lite", run) == [
       "90 90% same live LITE KWIK national N5 11 Acme",
       "65 65% same live ECOKWIKLYTEZONE national N6 11 Acme",
     ]
@@ -830,18 +815,6 @@ test "where every substring search is capped, prefixes check all the patterns th
       """)
     expect run.exit_code == 1
   })
-}
-
-fn unchecked_in(run: CommandResult) -> List<Text> {
-  lines = run.stdout.lines().filter(line => line.starts_with("  ") and not line.ends_with("Acme"))
-  lines.flat_map(line => line.words().map(word => "{word}"))
-}
-
-// Returns each line of a register's log, without its spacing.
-fn searches_in(run: CommandResult, register: Str) -> List<Text> {
-  log = run.stdout.cut_text("the {register} register ==\n").1 else panic("each has a log")
-  lines = log.cut_text("\n== ").0.lines().filter(line => not line.starts_with("Stopped"))
-  lines.map(line => line.words().list().join(" "))
 }
 
 type Allowance = Int where 0 <= it <= 12
@@ -868,8 +841,8 @@ test "--deep begins with the same searches, loses nothing, and keeps to the allo
     }
 
     for each in [key, "Kwik"] {
-      found = rows_of(section_of(each, deep))
-      expect rows_of(section_of(each, plain)).all(row => found.has(row))
+      found = rows_of(each, deep)
+      expect rows_of(each, plain).all(row => found.has(row))
     }
 
     expect unchecked_in(deep).all(each => each.contains("*") or unchecked_in(plain).has(each))
@@ -902,7 +875,7 @@ test "whatever is capped or fails, a mark that fits a pattern is listed once or 
       () => run_screen("--deep --national-requests 12 --international-requests 12 'Blue Kit'"),
     )
     for at, (_, pattern) in fitting_marks {
-      times_listed = rows_of(run.stdout).count(row => row.contains("national {at} "))
+      times_listed = rows_of("Blue Kit", run).count(row => row.contains("national {at} "))
       expect times_listed == 1 or (times_listed == 0 and unchecked_in(run).has(pattern))
     }
 
@@ -915,7 +888,7 @@ test "a search for one name's pattern counts for another name, and its marks are
   with_registers(() => {
     run = run_deep(`{}`, ["RED FINCH"], "'Blue Finch' 'Finch Blue'")
     row = "70 70% same live RED FINCH national N1 11 Acme"
-    expect rows_of(section_of("Finch Blue", run)) == [row] and run.exit_code == 0
+    expect rows_of("Finch Blue", run) == [row] and run.exit_code == 0
     searches = searches_in(run, "national")
     expect searches.count(line => line.ends_with("1 mark")) == 1
   })
@@ -959,15 +932,6 @@ fn screen_for_aurora(options: Str) -> CommandResult {
   run = run_screen("--deep {allowances} {options} 'Lumora Home' Nordika")
   expect run.exit_code == 0
   run
-}
-
-// Returns the lines of a name's shortlist, with just the number and the match for each row.
-fn shortlist_of(name: Str, run: CommandResult) -> List<Text> {
-  lines = section_of(name, run).cut_text("\n\n").0.lines()[1..]
-  lines.filter(line => not line.starts_with("Score")).map(line => {
-    after_register = line.cut_text("national ").1 else return "{line}"
-    "{after_register.words().list()[0]} {line.words().list()[1]}"
-  })
 }
 
 test "the client's close marks are left out and counted" with Peers = aurora_registers() {
@@ -1039,12 +1003,6 @@ table Holder | owner: Text? {
   restyled   | "AURÓRA S.p.A."
   namesake   | "Aurora SpA Holdings"
   nobody     | none
-}
-
-// Returns the number after these words in a section, or 0 if it has no such line.
-fn count_after(words: Str, section: Str) -> Int {
-  rest = section.cut_text(words).1 else return 0
-  rest.cut(' ').0.to_int() else panic("a count follows")
 }
 
 test "--client only takes the client's rows out of the report, and counts them" (
