@@ -95,6 +95,22 @@ fn run_screen(arguments: Str) -> CommandResult {
   run_command("--rules rules.json --class 11 {arguments}")
 }
 
+// Screens these names, where only the national register has marks. Their numbers go up from N1.
+fn screen_beside(
+  held: [Str],
+  names: [Str],
+  options: Str = "",
+  rules_json: [u8] = `{}`,
+) -> CommandResult {
+  write_file("rules.json", rules_json)
+  Peers.national = List.filled_by(held.size, at => mark("N{at + 1}", held[at]))
+  Peers.international = []
+  run_screen("{options} {names.map(name => "'{name}'").join(" ")}")
+}
+
+// Returns the row for the first of those marks, if it's a conflict.
+fn conflict_with(held: Str) -> Text { "100 CONFLICT same live {held} national N1 11 Acme" }
+
 // ## Tests
 
 test "it narrows a capped search, and lists what both registers hold" {
@@ -538,16 +554,6 @@ test "whichever calls fail, a mark is either listed once or admitted to be unche
 
 // ## Second spellings
 
-// Screens a name with no rules, where the national register holds just this mark.
-fn screen_beside(held: Str, name: Str, options: Str = "") -> CommandResult {
-  write_file("rules.json", `{}`)
-  Peers.national = [mark("N1", held)]
-  Peers.international = []
-  run_screen("{options} '{name}'")
-}
-
-fn conflict_with(held: Str) -> Text { "100 CONFLICT same live {held} national N1 11 Acme" }
-
 test "a name with œ is found whether or not a register keeps that letter" {
   with_registers(() => {
     write_file("rules.json", `{}`)
@@ -564,7 +570,7 @@ test "a name in any alphabet conflicts with a mark that's spelled just like it" 
   with_registers(() => {
     name = each("Smørrebrød Æble Łowicz Işık Đông Hawaiʻi Чайка バンダイ 삼성 टाटा".words().list())
     held = each("{name}", unicode.upper(name))
-    run = screen_beside(held, name)
+    run = screen_beside([held], [name])
     expect rows_of(name, run) == [conflict_with(held)]
     expect run.stdout.contains("both registers: 2 of 2.") and run.exit_code == 0
   })
@@ -573,7 +579,7 @@ test "a name in any alphabet conflicts with a mark that's spelled just like it" 
 test "a name with no such letter has one spelling" {
   with_registers(() => {
     name = each("Café", "Straße", "Αθήνας", "Lumo™", "Lumo® Pro")
-    run = screen_beside(name, name)
+    run = screen_beside([name], [name])
     expect rows_of(name, run) == [conflict_with(name)]
     expect run.stdout.contains("both registers: 1 of 1.") and run.exit_code == 0
   })
@@ -581,10 +587,10 @@ test "a name with no such letter has one spelling" {
 
 test "a second spelling has a request kept back, and gets the WARNING if it isn't checked" {
   with_registers(() => {
-    run = screen_beside("CŒUR", "Cœur", "--national-requests 2")
+    run = screen_beside(["CŒUR"], ["Cœur"], "--national-requests 2")
     expect searches_in(run, "national")
       == ["prefix coeur full: 0 marks", "prefix cœur full: 1 mark"]
-    short = screen_beside("CŒUR", "Cœur", "--national-requests 1")
+    short = screen_beside(["CŒUR"], ["Cœur"], "--national-requests 1")
     expect short.exit_code == 1 and section_of("Cœur", short).ends_with("""
       Variations checked at both registers: 1 of 2.
       WARNING: the name's own spelling wasn't checked, so an exact match may be missing.
@@ -592,13 +598,6 @@ test "a second spelling has a request kept back, and gets the WARNING if it isn'
         cœur
 
       """)
-  })
-}
-
-test "--deep looks for a second spelling inside marks" {
-  with_registers(() => {
-    expect rows_of("Cœur", run_deep(`{}`, ["LE CŒUR"], "Cœur"))
-      == ["90 90% same live LE CŒUR national N1 11 Acme"]
   })
 }
 
@@ -619,14 +618,14 @@ test "a styled name or mark conflicts with the letters that it shows" {
       ("نور", "\u{fee7}\u{feee}\u{fead}"),
       ("\u{2f47}本", "日本"),
     )
-    run = screen_beside(held, name)
+    run = screen_beside([held], [name])
     expect rows_of(name, run) == [conflict_with(held)] and run.exit_code == 0
   })
 }
 
 test "a name that a register may see no letter in finds its plain mark, and is never clear" {
   with_registers(() => {
-    run = screen_beside("GO GO", "🅶🅾 🅶🅾")
+    run = screen_beside(["GO GO"], ["🅶🅾 🅶🅾"])
     expect rows_of("🅶🅾 🅶🅾", run) == [conflict_with("GO GO")] and run.exit_code == 1
     expect section_of("🅶🅾 🅶🅾", run).ends_with("""
       Variations checked at both registers: 1 of 2.
@@ -655,21 +654,13 @@ test "a circled letter tells the client from a rival" {
 
 const demo_rules: [u8] = embed "../demo/rules.json"
 
-// Screens with the demo's rules, where only the national register has marks.
-fn run_demo(held: [Str], names: [Text]) -> CommandResult {
-  write_file("rules.json", demo_rules)
-  Peers.national = List.filled_by(held.size, at => mark("N{at + 1}", held[at]))
-  Peers.international = []
-  run_screen(names.map(name => "'{name}'").join(" "))
-}
-
 fn lumora_family() -> List<Text> {
   "ABCDEFGHIJKLMNOPQRST".char_list().map(letter => "Lumora {letter}x") + ["Lumora Pro"]
 }
 
 test "names with five letters in common share a search, even with no request to spare" {
   with_registers(() => {
-    run = run_demo(["LUMORA PRO"], lumora_family())
+    run = screen_beside(["LUMORA PRO"], lumora_family(), rules_json: demo_rules)
     expect rows_of("Lumora Pro", run) == [conflict_with("LUMORA PRO")]
     expect lumora_family().sum(name => count_after("registers: ", section_of(name, run))) == 361
     expect run.exit_code == 0
@@ -679,7 +670,7 @@ test "names with five letters in common share a search, even with no request to 
 test "once a shared search is capped, the other requests go to the names' own spellings" {
   with_registers(() => {
     Peers.crowded = lumora_family().map(name => filed_under(name))
-    run = run_demo(["LUMORA PRO"], lumora_family())
+    run = screen_beside(["LUMORA PRO"], lumora_family(), rules_json: demo_rules)
     expect searches_in(run, "national")[0].contains("capped")
     expect searches_in(run, "national")[1..]
       == Peers.crowded[..19].map(key => "prefix {key} full: 0 marks")
@@ -690,7 +681,7 @@ test "once a shared search is capped, the other requests go to the names' own sp
 test "names with only four letters in common get their own searches" {
   with_registers(() => {
     names = "abcdefghijklmnopqrst".char_list().map(letter => "lumo{letter}{letter}")
-    run = run_demo([], names)
+    run = screen_beside([], names, rules_json: demo_rules)
     expect searches_in(run, "national") == names.map(key => "prefix {key} full: 0 marks")
   })
 }
@@ -701,7 +692,11 @@ test "a register that fails short searches is asked for each name before it's gi
   with_registers(() => {
     Peers.shortest = 6
     names: List<Text> = ["Quicksilver", "Kwiklite", "Nordika", "Lumora"]
-    run = run_demo(["QUICKSILVER", "KWIKLITE", "NORDIKA", "LUMORA"], names)
+    run = screen_beside(
+      ["QUICKSILVER", "KWIKLITE", "NORDIKA", "LUMORA"],
+      names,
+      rules_json: demo_rules,
+    )
     for at, name in names {
       expect rows_of(name, run)
         == ["100 CONFLICT same live {name.upper_ascii()} national N{at + 1} 11 Acme"]
@@ -712,11 +707,14 @@ test "a register that fails short searches is asked for each name before it's gi
 test "so is one that fails every substring search" {
   with_registers(() => {
     Peers.fails_substrings = true
-    expect rows_of("Kwiklite", run_demo(["KWIKLITE"], ["Kwiklite"])) == [conflict_with("KWIKLITE")]
+    run = screen_beside(["KWIKLITE"], ["Kwiklite"], rules_json: demo_rules)
+    expect rows_of("Kwiklite", run) == [conflict_with("KWIKLITE")]
   })
 }
 
 // ## --deep
+
+const deep_options = "--deep --national-requests 50 --international-requests 50"
 
 test "--deep needs the registers' addresses, and good common words" {
   (rules_json, message) =
@@ -753,18 +751,11 @@ test "an unchecked pattern gives exit 1, but no WARNING" {
   })
 }
 
-// Screens with --deep and these rules, where only the national register has marks.
-fn run_deep(rules_json: Str, held: [Str], arguments: Str) -> CommandResult {
-  write_file("rules.json", rules_json)
-  Peers.national = List.filled_by(held.size, at => mark("N{at + 1}", held[at]))
-  Peers.international = []
-  Peers.cap = 100
-  run_screen("--deep --national-requests 50 --international-requests 50 {arguments}")
-}
-
 test "--deep finds a name inside a mark, and marks that are one letter away" {
   with_registers(() => {
-    run = run_deep(`{}`, ["THE LUMORA", "DUMORA", "LUNORA", "LUMRA", "LUCKY FEDORA"], "Lumora")
+    Peers.cap = 100
+    held: [Str] = ["THE LUMORA", "DUMORA", "LUNORA", "LUMRA", "LUCKY FEDORA"]
+    run = screen_beside(held, ["Lumora"], deep_options)
     expect rows_of("Lumora", run) == [
       "90 90% same live THE LUMORA national N1 11 Acme",
       "83 83% same live DUMORA national N2 11 Acme",
@@ -777,15 +768,25 @@ test "--deep finds a name inside a mark, and marks that are one letter away" {
   })
 }
 
+test "--deep looks for a second spelling inside marks" {
+  with_registers(() => {
+    Peers.cap = 100
+    run = screen_beside(["LE CŒUR"], ["Cœur"], deep_options)
+    expect rows_of("Cœur", run) == ["90 90% same live LE CŒUR national N1 11 Acme"]
+  })
+}
+
 test "--deep finds marks by their words, and by a variation inside them" {
   with_registers(() => {
-    run = run_deep(
-      `{"sounds": [{"alike": ["i", "y"]}], "common_words": ["the", "and"]}`,
+    Peers.cap = 100
+    run = screen_beside(
       [
         "EMBER & OAK", "EMBER LIGHTING", "EMBERTON MILLS", "SALT AND PEPPER", "LITE KWIK",
         "ECOKWIKLYTEZONE",
       ],
-      "'Oak and Ember' 'Kwik Lite'",
+      ["Oak and Ember", "Kwik Lite"],
+      deep_options,
+      `{"sounds": [{"alike": ["i", "y"]}], "common_words": ["the", "and"]}`,
     )
     expect rows_of("Oak and Ember", run) == [
       "90 90% same live EMBER & OAK national N1 11 Acme",
@@ -805,7 +806,7 @@ test "where every substring search is capped, prefixes check all the patterns th
     Peers.caps_substrings = true
     (name, count, unchecked) =
       each(("Lumora", "5 of 7", "*lumora* *umora"), ("Lumo", "3 of 5", "*lumo* *umo"))
-    run = run_deep(`{}`, [], name)
+    run = screen_beside([], [name], deep_options)
     expect section_of(name, run).ends_with("""
       Variations checked at both registers: 1 of 1.
       Patterns checked at both registers: {count}.
@@ -886,7 +887,8 @@ test "whatever is capped or fails, a mark that fits a pattern is listed once or 
 
 test "a search for one name's pattern counts for another name, and its marks are compared with it" {
   with_registers(() => {
-    run = run_deep(`{}`, ["RED FINCH"], "'Blue Finch' 'Finch Blue'")
+    Peers.cap = 100
+    run = screen_beside(["RED FINCH"], ["Blue Finch", "Finch Blue"], deep_options)
     row = "70 70% same live RED FINCH national N1 11 Acme"
     expect rows_of("Finch Blue", run) == [row] and run.exit_code == 0
     searches = searches_in(run, "national")
@@ -928,8 +930,7 @@ fn aurora_registers() -> Registers {
 
 fn screen_for_aurora(options: Str) -> CommandResult {
   write_file("rules.json", `{}`)
-  allowances = "--national-requests 50 --international-requests 50"
-  run = run_screen("--deep {allowances} {options} 'Lumora Home' Nordika")
+  run = run_screen("{deep_options} {options} 'Lumora Home' Nordika")
   expect run.exit_code == 0
   run
 }
