@@ -6,78 +6,15 @@ import server/scenarios {
 }
 import unicode
 import ./runs/printed { count_after, rows_of, searches_in, section_of, shortlist_of, unchecked_in }
+import ./runs/registers { Registers, filed_under, sample_registers }
 import ./samples { Word, mark, owned, rules_text, spell }
-import ./searches { Mark }
 
 with scenarios
+with Peers = sample_registers()
 
-// ## The fake registers
+// ## Running the command
 
-shared type Registers {
-  national: List<Mark> = [],
-  international: List<Mark> = [],
-  cap: Int = 2,
-  spoiler: Text? = none,           // the number of a mark that spoils any answer that matches it
-  national_answer: Text? = none,   // what that register sends, whatever it's asked
-  caps_substrings: Bool = false,   // whether it has too many marks for any substring search
-  crowded: List<Text> = [],        // it caps any search that covers two of these keys
-  shortest: Int = 0,               // it gives a 504 for any shorter search
-  fails_substrings: Bool = false,  // whether it gives a 500 for every substring search
-  requests: Map<Text, Int> = Map(),
-}
-
-Registers is Peers {
-  fn respond(edit self, request: PeerRequest) -> FakeResponse {
-    expect request.route == ["GET", "marks"] and request.query.size == 1
-    @requests.increment(request.peer)
-    if request.peer == "national" and @national_answer is some(body) {
-      return FakeResponse { body }
-    }
-
-    if request.peer == "national" {
-      if request.query.any((_, text) => text.size < @shortest) {
-        return FakeResponse { status: 504 }
-      }
-
-      if @fails_substrings and request.query.has("substring") {
-        return FakeResponse { status: 500 }
-      }
-    }
-
-    is_too_wide = (@caps_substrings and request.query.has("substring"))
-      or @crowded.count(key => finds(request, key)) >= 2
-    if request.peer == "national" and is_too_wide {
-      return FakeResponse { body: `{"total": 500, "marks": []}` }
-    }
-
-    held = if request.peer == "national" { @national } else { @international }
-    found = held.filter(each => finds(request, filed_under(each.name)))
-    if found.any(each => each.number == @spoiler) {
-      return FakeResponse { body: `{"total": 1, "marks": null}` }
-    }
-
-    marks = json.encode(copy found.first_items(@cap))
-    FakeResponse { body: "\{\"total\": {found.size}, \"marks\": {marks}\}" }
-  }
-}
-
-fn finds(request: PeerRequest, key: Str) -> Bool {
-  if request.query.get("prefix") is some(start) { return key.starts_with(start) }
-  key.contains(request.query.get("substring") else panic("there are two kinds of search"))
-}
-
-// This is `key_of` in demo/registers.py.
-fn filed_under(name: Str) -> Text {
-  chars = unicode.fold_full(unicode.nfkd(name)).char_list()
-  Text.from_chars(chars.filter(c => unicode.category(c).label[0] is 'L' | 'N'))
-}
-
-with Peers = Registers {
-  national: [mark("N1", "Codama"), mark("N2", "KO-DAMA"), mark("N3", "Sodama", [9])],
-  international: [mark("W1", "Kodama", [25]), mark("W2", "Lumo")],
-}
-
-fn with_registers(scene: fn()) {
+pub fn with_registers(scene: fn()) {
   variables: [Str] = [
     "NATIONAL_REGISTER_URL={peer_address("national")}",
     "INTERNATIONAL_REGISTER_URL={peer_address("international")}",
@@ -86,12 +23,15 @@ fn with_registers(scene: fn()) {
     main,
     autostart: false,
     settings: variables,
-    files: [("rules.json", rules_text), ("bad.json", `{"sounds": [{"alike": ["c"]}]}`)],
+    files: [("rules.json", rules_text)],
     scene,
   )
 }
 
-fn run_screen(arguments: Str) -> CommandResult {
+// Neither register's address is set here.
+pub fn without_registers(scene: fn()) { scenarios.run(main, autostart: false, scene) }
+
+pub fn run_screen(arguments: Str) -> CommandResult {
   run_command("--rules rules.json --class 11 {arguments}")
 }
 
@@ -250,26 +190,6 @@ test "a request is given up after 30 seconds" {
   })
 }
 
-test "a mistake in the input is explained before any request is spent" {
-  with_registers(() => {
-    (arguments, message) = each(
-      ("--rules rules.json --class 11", "at least one NAME"),
-      ("--rules rules.json Kodama", "at least one --class"),
-      ("--rules rules.json --class 46 Kodama", "from 1 to 45"),
-      ("--rules rules.json --class 11 --changes -1 Kodama", "--changes"),
-      ("--rules rules.json --class 11 Kodama '?'", "\"?\" has no letter or digit"),
-      ("--rules gone.json --class 11 Kodama", "no such file"),
-      ("--rules bad.json --class 11 Kodama", "needs at least two spellings"),
-      ("NATIONAL_REGISTER_URL= --rules rules.json --class 11 Kodama", "NATIONAL_REGISTER_URL"),
-      ("INTERNATIONAL_REGISTER_URL= --rules rules.json --class 11 Kodama", "INTERNATIONAL_REG"),
-    )
-    since = checkpoint()
-    run = run_command(arguments)
-    expect run.exit_code == 2 and run.stdout == "" and run.stderr.contains(message)
-    expect since.outgoing_calls("GET").is_empty()
-  })
-}
-
 test "a name with a subscript or in fancy letters conflicts with its plain spelling" {
   with_registers(() => {
     (name, held) = each(("H₂O", "H2O"), ("𝐊𝐰𝐢𝐤", "KWIK"), ("Lumo Ⅱ", "Lumo II"))
@@ -277,41 +197,6 @@ test "a name with a subscript or in fancy letters conflicts with its plain spell
     expect rows_of(name, run_screen("'{name}'")).first()
       == "100 CONFLICT same live {held} national N1 11 Acme"
   })
-}
-
-test "a name that isn't UTF-8 is refused, and isn't screened without its letter" {
-  with_registers(() => {
-    Peers.national = [mark("N1", "CAFE NOIR")]
-    in_latin_1 = system.decode_file_name(concat(["Caf", [0xe9], " Noir"]))
-    run = run_screen("'{in_latin_1}'")
-    expect run.exit_code == 2 and run.stdout == "" and run.stderr.contains("UTF-8")
-  })
-}
-
-// Runs the command with these rules, and with neither register's address set.
-fn expect_refusal(arguments: Str, rules_json: Str, message: Str) {
-  scenarios.run(main, autostart: false, files: [("rules.json", rules_json)], () => {
-    run = run_command("--rules rules.json {arguments}")
-    expect run.exit_code == 2 and run.stdout == "" and run.stderr.contains(message)
-  })
-}
-
-test "a rule's spelling can be one symbol, but not two" {
-  (rules_json, message) = each(
-    (`{"spellings": [{"alike": ["&", "and"]}]}`, "NATIONAL_REGISTER_URL"),
-    (`{"spellings": [{"alike": ["&&", "and"]}]}`, "rules.json"),
-  )
-  expect_refusal("--class 11 'Salt & Pepper'", rules_json, message)
-}
-
-test "the rules may have common words, and an entry that isn't one word is refused by its field" {
-  (rules_json, message) = each(
-    (`{"common_words": ["The", "CAFÉ", "24"]}`, "NATIONAL_REGISTER_URL"),
-    (`{"common_words": ["the", "of the"]}`, "common_words"),
-    (`{"common_words": ["&"]}`, "common_words"),
-    (`{"common_words": [24]}`, "common_words"),
-  )
-  expect_refusal("--class 11 'Café Lumo'", rules_json, message)
 }
 
 test "a symbol doesn't hide a match that the rules know of" {
@@ -388,115 +273,6 @@ test "a malformed mark doesn't hide the one beside it, and leaves the name unche
     }
 
     expect Peers.requests.get("national") == 1
-  })
-}
-
-// Screens Lumo with the national register's address in both settings, each with its own ending.
-fn run_at_national(first: Str, second: Str) -> CommandResult {
-  address = peer_address("national")
-  variables = "NATIONAL_REGISTER_URL={address}{first} INTERNATIONAL_REGISTER_URL={address}{second}"
-  run_command("{variables} --rules rules.json --class 11 Lumo")
-}
-
-test "one register doesn't pass for two" {
-  with_registers(() => {
-    run = run_at_national("", each("/", ""))
-    expect run.exit_code == 2 and run.stdout == "" and Peers.requests.is_empty()
-    expect run.stderr.contains(" NATIONAL_REGISTER_URL and INTERNATIONAL_REGISTER_URL ")
-  })
-}
-
-// The endings in each group make one address, and those in different groups don't.
-const address_groups: List<List<Text>> = [
-  ["", "/"],
-  ["/v1", "/v1/"],
-  ["/v10"],
-  ["/V1"],
-  ["/v1/x/", "/v1/x//"],
-  ["/v1?at=a", "/v1/?at=a"],
-  ["/v1?at=b", "/v1?at=b/"],
-]
-
-test "two settings are refused just when they're one address, and otherwise both are asked" {
-  with_registers(() => {
-    set_peer("national", :status(400), optional: true)
-    first = each(address_groups)
-    second = each(address_groups)
-    since = checkpoint()
-    run = run_at_national(each(first), each(second))
-    expect (run.exit_code, since.outgoing_calls("GET").size)
-      == if first == second { (2, 0) } else { (1, 2) }
-  })
-}
-
-test "a second class isn't taken for a name" {
-  expect_refusal("--class 9 12 Kwik", `{}`, each("repeat --class", "#12"))
-}
-
-test "nor is a list of classes" {
-  expect_refusal("--class 9 12,14 Kwik", `{}`, each("repeat --class", "#12,14"))
-  expect_refusal("--class 9 '#12,14' 24/7 1,000 12,46", `{}`, "NATIONAL_REGISTER_URL")
-}
-
-test "a second --rules is refused, before the addresses are looked at" {
-  scenarios.run(
-    main,
-    autostart: false,
-    files: [("rules.json", `{}`), ("french.json", `{}`)],
-    () => {
-      second = each("--rules french.json", "--rules=french.json", "--rules rules.json")
-      run = run_command("--rules rules.json --class 11 {second} Kwiklite")
-      expect run.exit_code == 2 and run.stdout == "" and run.stderr.contains("--rules")
-    },
-  )
-}
-
-test "a name or an owner that's spelled like --rules is no second one" {
-  expect_refusal("--class 11 --client=--rules -- --rules --rules=x", `{}`, "NATIONAL_REGISTER_URL")
-}
-
-test "a number that's no class, or has a # before it, is a name" {
-  expect_refusal("--class 9 '#12' 46 0", `{}`, "NATIONAL_REGISTER_URL")
-}
-
-test "digits are refused as a name just when --class would take them, wherever they come" {
-  with_registers(() => {
-    zeros = "0".repeat(each(0, 1, 30))
-    for number in List.filled_by(48, n => "{n}") + ["100", "268", "18446744073709551628"] {
-      digits = zeros + number
-      is_class = run_screen("--class {digits} Lumo").exit_code == 0
-      for names in ["{digits} Lumo", "Lumo {digits}"] {
-        since = checkpoint()
-        run = run_screen(names)
-        expect run.exit_code == if is_class { 2 } else { 0 }
-        expect since.outgoing_calls("GET").is_empty() == is_class
-      }
-
-      expect run_screen("'#{digits}'").stdout.starts_with("== #{digits}, in class 11 ==")
-    }
-  })
-}
-
-test "a name with anything but the digits 0 to 9, commas and spaces isn't taken for a class" {
-  with_registers(() => {
-    expect run_screen("'{each("+12", "12.", "１２", "٩", "7Up", "9,Up")}'").exit_code == 0
-  })
-}
-
-type Number = Int where 0 <= it <= 47
-type Numbers = List<Number> where 1 <= it.size <= 3
-
-test "a list of numbers is refused just when each is a class, however it's spaced" (
-  numbers: Numbers,
-) {
-  with_registers(() => {
-    list = numbers.map(number => "{number}").join(each(",", ", ", " ,\u{a0}", " "))
-    name = each("{list}", "{list},", " {list}", ",0{list} ")
-    since = checkpoint()
-    run = run_screen("Lumo '{name}'")
-    is_classes = numbers.all(number => 1 <= number <= 45)
-    expect run.exit_code == if is_classes { 2 } else { 0 }
-    expect since.outgoing_calls("GET").is_empty() == is_classes
   })
 }
 
@@ -637,10 +413,6 @@ test "a name that a register may see no letter in finds its plain mark, and is n
   })
 }
 
-test "a name or an owner may be all in circled letters" {
-  expect_refusal("--class 11 --client ⒶⒷ ⓁⓊⓂⓄ", `{}`, "NATIONAL_REGISTER_URL")
-}
-
 test "a circled letter tells the client from a rival" {
   with_registers(() => {
     Peers.national = [owned("N1", "LUMOS", "Ⓑ Design"), owned("N2", "LUMOS", "A Design")]
@@ -715,12 +487,6 @@ test "so is one that fails every substring search" {
 // ## --deep
 
 const deep_options = "--deep --national-requests 50 --international-requests 50"
-
-test "--deep needs the registers' addresses, and good common words" {
-  (rules_json, message) =
-    each((`{}`, "NATIONAL_REGISTER_URL"), (`{"common_words": ["the", "of the"]}`, "common_words"))
-  expect_refusal("--class 11 --deep Lumo", rules_json, message)
-}
 
 test "with no requests, every pattern is in the report, in order" {
   with_registers(() => {
@@ -897,21 +663,6 @@ test "a search for one name's pattern counts for another name, and its marks are
 }
 
 // ## --client
-
-test "an owner with no letter or digit is refused, before the addresses are looked at" {
-  (options, message) = each(
-    ("--client 'Aurora SpA'", "NATIONAL_REGISTER_URL"),
-    ("--deep --client 'Ørsted A/S' --client 12", "NATIONAL_REGISTER_URL"),
-    ("--client ''", "--client"),
-    ("--client 'Aurora SpA' --client '& .'", "--client"),
-  )
-  expect_refusal("--class 11 {options} 'Lumora Home'", `{}`, message)
-}
-
-test "so is an owner that has lost a letter" {
-  owner = each("Caf\u{fffd} SpA", system.decode_file_name(concat(["Caf", [0xe9], " SpA"])))
-  expect_refusal("--class 11 --client '{owner}' Lumo", `{}`, each("--client", "UTF-8"))
-}
 
 fn aurora_registers() -> Registers {
   Registers {
