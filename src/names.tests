@@ -1,8 +1,8 @@
-test "case, accents, spaces and punctuation don't count" {
+test "case, accents, spaces and punctuation don't count in a key" {
   expect key(each("Café Noir", "CAFE-NOIR", "Cafe\u{301} Noir™", " café\u{a0}noir! ")) == "cafenoir"
 }
 
-test "nor do ligatures, wide letters or invisible characters" {
+test "ligatures, wide letters and invisible characters don't count in a key" {
   expect key(each("ﬁzz", "ＦＩＺＺ", "fi\u{ad}zz", "fi\u{200b}zz")) == "fizz"
   expect key("Straße") == "strasse"
 }
@@ -25,7 +25,7 @@ test "every character that Unicode calls a styled form of plain letters or digit
   }
 }
 
-test "so do styled Greek and half-width kana" {
+test "styled Greek and half-width kana count as the plain letters" {
   expect key("𝛀mega") == key("Ωmega")
   expect key("ｶﾞﾝﾀﾞﾑ") == "ガンダム"
 }

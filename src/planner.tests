@@ -206,7 +206,7 @@ test "names share a search for their second spellings too" {
   expect plan(variations, [], 5, 2).map(a => a.search) == [prefix("чайка"), prefix("чаика")]
 }
 
-test "a shared search that fell short while requests were to spare counts too" {
+test "a shared search that fell short while requests were to spare stops later sharing" {
   variations = own_spellings(["Lumora Ax", "Lumora Bx", "Nordika Ax", "Nordika Bx"])
   outcome = each(searches.Outcome.rejected, :capped(Page { total: 9, marks: [] }))
   expect next_search(variations, [Attempt { search: prefix("nord"), outcome }], 4)

@@ -28,6 +28,9 @@ pub type Word = List<Letter> where 1 <= it.size <= 6
 
 pub fn spell(word: Word) -> Text { word.map(letter => letter.name).join("") }
 
+// A generated number of requests, or of rows.
+pub type Allowance = Int where 0 <= it <= 12
+
 pub fn prefix(text: Str) -> Search { Search { kind: :prefix, text } }
 pub fn substring(text: Str) -> Search { Search { kind: :substring, text } }
 

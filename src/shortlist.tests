@@ -137,7 +137,7 @@ test "a registration whose owner differs between answers goes by the version tha
   expect for_aurora([live, dead]) == expected and for_aurora([dead, live]) == expected
 }
 
-test "in a tie, it goes by the version that was found first, as the listing does" {
+test "a registration whose versions tie goes by the owner in the one that was found first" {
   (own, other) = (owned("1", "Kwiklyte", "Aurora"), owned("1", "Kwiklyte", "Rival"))
   expect ranked(seen_at(:national, [own, other])).entries[0].sighting.mark == own
   expect for_aurora([own, other]) == ("", 0, 1) and for_aurora([other, own]) == ("1", 0, 0)

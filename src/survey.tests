@@ -19,7 +19,7 @@ fn survey_with(
   survey
 }
 
-test "it stops once everything is checked" {
+test "a survey stops once everything is checked" {
   survey = survey_with([empty()], each(2, 20))
   expect survey.attempts.size == 1 and survey.ending == :finished
 }
