@@ -1,6 +1,7 @@
 // These tests run the real main against two fake registers, on a simulated network and clock. The
 // tests in runs/ do too, by the helpers here, and have a file for each subject.
 import json
+import shlex
 import server/scenarios { CommandResult, Peers, peer_address, run_command, write_file }
 import ./runs/printed { rows_of, section_of }
 import ./runs/registers { sample_registers }
@@ -42,7 +43,7 @@ pub fn screen_beside(
   write_file("rules.json", rules_json)
   Peers.national = List.filled_by(held.size, at => mark("N{at + 1}", held[at]))
   Peers.international = []
-  run_screen("{options} {names.map(name => "'{name}'").join(" ")}")
+  run_screen("{options} {shlex.join(names)}")
 }
 
 // Returns the row for the first of those marks, if it's a conflict.
@@ -117,6 +118,12 @@ test "--top says how many marks are listed, 20 by default, and the rest are coun
     run = run_screen("{option} Lumo")
     expect rows_of("Lumo", run).size == listed and rows_of("Lumo", run)[0].contains("CONFLICT")
     expect section_of("Lumo", run).contains("Not shown: {31 - listed} more") == (listed < 31)
+  })
+}
+
+test "a repeated --top keeps its last value" {
+  with_registers(() => {
+    expect rows_of("Kodama", run_screen("--top 1 --top 2 Kodama")).size == 2
   })
 }
 

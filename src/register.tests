@@ -70,6 +70,7 @@ table Flaw     | text: Str {
   named_class  | `{"number":"8","name":"Kwik","status":"live","classes":["lamps"]}`
   huge_class   | `{"number":"8","name":"Kwik","status":"live","classes":[1e999]}`
   odd_owner    | `{"number":"8","name":"Kwik","owner":{},"status":"live","classes":[]}`
+  owner_list   | `{"number":"8","name":"Kwik","owner":["A","B"],"status":"live","classes":[]}`
   two_names    | `{"number":"8","name":"Kwik","name":"Quick","status":"live","classes":[]}`
   null         | `null`
   string       | `"Kwik"`

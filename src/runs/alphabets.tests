@@ -42,6 +42,15 @@ test "a name with no letter like œ or ø has one spelling" {
   })
 }
 
+test "a ™ inside a name gives it a second spelling, so marks with and without it are found" {
+  with_registers(() => {
+    run = screen_beside(["LUMO™ PRO", "LUMO PRO"], ["Lumo™ Pro"])
+    expect rows_of("Lumo™ Pro", run)
+      == [conflict_with("LUMO™ PRO"), "100 CONFLICT same live LUMO PRO national N2 11 Acme"]
+    expect run.stdout.contains("both registers: 2 of 2.") and run.exit_code == 0
+  })
+}
+
 test "a second spelling has a request kept back, and gets the WARNING if it isn't checked" {
   with_registers(() => {
     run = screen_beside(["CŒUR"], ["Cœur"], "--national-requests 2")
@@ -91,14 +100,22 @@ test "a styled name or mark conflicts with the letters that it shows" {
 
 test "a name that a register may see no letter in finds its plain mark, and is never clear" {
   with_registers(() => {
-    run = screen_beside(["GO GO"], ["🅶🅾 🅶🅾"])
-    expect rows_of("🅶🅾 🅶🅾", run) == [conflict_with("GO GO")] and run.exit_code == 1
-    expect section_of("🅶🅾 🅶🅾", run).ends_with("""
+    (name, held, unchecked) = each(("🅶🅾 🅶🅾", "GO GO", "🅶🅾🅶🅾"), ("🅼🅴🆃🆁🅾", "METRO", "🅼🅴🆃🆁🅾"))
+    run = screen_beside([held], [name])
+    expect rows_of(name, run) == [conflict_with(held)] and run.exit_code == 1
+    expect section_of(name, run).ends_with("""
       Variations checked at both registers: 1 of 2.
       WARNING: the name's own spelling wasn't checked, so an exact match may be missing.
       Not checked (national: not searched; international: not searched):
-        🅶🅾🅶🅾
+        {unchecked}
 
       """)
+  })
+}
+
+test "a spelling that can't be searched for is listed after the other unchecked variations" {
+  with_registers(() => {
+    run = run_screen("--national-requests 0 --international-requests 0 🅾🅺")
+    expect section_of("🅾🅺", run).ends_with("not searched):\n  ok oc ock 🅾🅺\n")
   })
 }

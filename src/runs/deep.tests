@@ -1,8 +1,8 @@
 // Whole runs with --deep.
-import server/scenarios { Peers, set_peer, write_file }
+import server/scenarios { CommandResult, Peers, set_peer, write_file }
 import ../main { deep_options, run_screen, screen_beside, with_registers }
 import ../samples { Allowance, Word, mark, spell }
-import ./printed { rows_of, searches_in, section_of, unchecked_in }
+import ./printed { rows_of, searches_in, section_of, shortlist_of, unchecked_in }
 import ./registers { sample_registers }
 
 with scenarios
@@ -59,6 +59,31 @@ test "--deep looks for a second spelling inside marks" {
     Peers.cap = 100
     run = screen_beside(["LE CŒUR"], ["Cœur"], deep_options)
     expect rows_of("Cœur", run) == ["90 90% same live LE CŒUR national N1 11 Acme"]
+  })
+}
+
+// Screens with --deep where nothing is capped, beside the marks in README.md's list of misses.
+fn screen_beside_brands(names: [Str]) -> CommandResult {
+  Peers.cap = 100
+  run = screen_beside(["NIKE", "LEVI'S LAMPS", "LEVIS LAMPS"], names, "--deep")
+  expect run.exit_code == 0
+  run
+}
+
+test "a mark that's inside the name isn't sought, but is listed if another name's search finds it" {
+  with_registers(() => {
+    alone = screen_beside_brands(["Nikelighting"])
+    expect shortlist_of("Nikelighting", alone) == ["The searches found no close mark."]
+    expect alone.stdout.contains("Patterns checked at both registers: 13 of 13.")
+    expect rows_of("Nikelighting", screen_beside_brands(["Nikelighting", "Nike"]))
+      == ["73 73% same live NIKE national N1 11 Acme"]
+  })
+}
+
+test "punctuation ends a word, so Levi's has a key word that LEVIS doesn't" {
+  with_registers(() => {
+    expect rows_of("Levi's Lighting", screen_beside_brands(["Levi's Lighting"]))
+      == ["70 70% same live LEVI'S LAMPS national N2 11 Acme"]
   })
 }
 

@@ -66,6 +66,11 @@ test "a name that isn't UTF-8 is refused, and isn't screened without its letter"
   })
 }
 
+test "a name that's only trademark signs is refused, but Ⓡ and Ⓒ are letters" {
+  expect_refused("--class 11 Lumo ™®©", "no letter or digit")
+  expect_accepted("--class 11 ⓇⒸ")
+}
+
 test "a name or an owner may be all in circled letters" {
   expect_accepted("--class 11 --client ⒶⒷ ⓁⓊⓂⓄ")
 }
@@ -93,6 +98,11 @@ test "a second class isn't taken for a name" {
 
 test "a list of classes isn't taken for a name" {
   expect_refused("--class 9 12,14 Kwik", each("repeat --class", "#12,14"))
+}
+
+test "a class with a leading zero, or classes with only spaces between, isn't taken for a name" {
+  expect_refused("--class 11 Lumo 012", "#012")
+  expect_refused("--class 9 '12 14' Kwik", "#12 14")
 }
 
 test "a number or a list that isn't all classes, or has a # before it, is a name" {
@@ -150,6 +160,14 @@ test "a second --rules is refused" {
 
 test "a name or an owner that's spelled like --rules doesn't count as a second --rules" {
   expect_accepted("--class 11 --client=--rules -- --rules --rules=x")
+}
+
+test "--top may be repeated, unlike --rules" {
+  expect_accepted("--class 11 --top 3 --top 5 --client=--rules -- ⓇⒸ --rules")
+}
+
+test "a misspelled field in the rules is refused" {
+  expect_refused("--class 11 Lumo", "rules.json", `{"sound": [{"alike": ["c", "k"]}]}`)
 }
 
 test "a rule's spelling can be one symbol, but not two" {
