@@ -36,10 +36,19 @@ pub fn status(pattern: Pattern, attempts: [Attempt]) -> Status {
 // A pattern that wasn't checked, and its status at each register that left it so.
 pub data Gap { pattern: Pattern, reasons: List<(Register, Status)> }
 
+// How many of a name's variations, or of its patterns, there are, and which weren't checked.
+pub data Coverage { total: Size, gaps: List<Gap> }
+
+pub fn of_patterns(patterns: [Pattern], surveys: [Survey]) -> Coverage {
+  claim result.total == patterns.size and result.gaps == gaps(patterns, surveys)
+
+  Coverage { total: patterns.size, gaps: gaps(patterns, surveys) }
+}
+
 // Returns the patterns that some register didn't check, in their own order.
-pub fn gaps(wanted: [Pattern], surveys: [Survey]) -> List<Gap> {
+fn gaps(patterns: [Pattern], surveys: [Survey]) -> List<Gap> {
   claim result.map(gap => gap.pattern)
-    == wanted.filter(pattern => any s in surveys { not is_checked(pattern, s.attempts) })
+    == patterns.filter(pattern => any s in surveys { not is_checked(pattern, s.attempts) })
 
   // A gap names just the registers that didn't check it.
   claim every gap in result {
@@ -47,7 +56,7 @@ pub fn gaps(wanted: [Pattern], surveys: [Survey]) -> List<Gap> {
   }
 
   var found = List<Gap>()
-  for pattern in wanted {
+  for pattern in patterns {
     reasons = reasons_unchecked(pattern, surveys)
     if not reasons.is_empty() { found.push(Gap { pattern, reasons }) }
   }
@@ -72,21 +81,9 @@ fn reasons_unchecked(pattern: Pattern, surveys: [Survey]) -> List<(Register, Sta
   reasons
 }
 
-// The harm to rule out is that a register holds a mark with the very spelling that was called
-// checked, and the studio never hears of it. `held` stands for one of the register's marks, and
-// `key` for its key.
-pub proof fn no_checked_mark_is_missed(held: searches.Mark, key: Str, attempts: [Attempt]) {
-  // The register is honest: a full answer has every mark that the search covers.
-  require every attempt in attempts {
-    if attempt.outcome is :full(marks) and attempt.search.covers(key) { marks.has(held) }
-  }
-
-  claim if status(:exactly(key), attempts) is :checked {
-    any attempt in attempts { attempt.marks().has(held) }
-  }
-}
-
-// The same harm for a pattern: a register holds a mark that fits one that was called checked.
+// The harm to rule out is that a register holds a mark that fits a variation or a pattern that was
+// called checked, and the studio never hears of it. `held` stands for one of the register's marks,
+// and `key` for its key.
 pub proof fn no_fitting_mark_is_missed(
   held: searches.Mark,
   key: Str,
@@ -94,6 +91,8 @@ pub proof fn no_fitting_mark_is_missed(
   attempts: [Attempt],
 ) {
   require patterns.fits(key, pattern)
+
+  // The register is honest: a full answer has every mark that the search covers.
   require every attempt in attempts {
     if attempt.outcome is :full(marks) and attempt.search.covers(key) { marks.has(held) }
   }

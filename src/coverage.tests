@@ -38,13 +38,13 @@ test "a pattern is a gap unless each register has one full search that covers it
     Survey { register: :national, attempts: [full(prefix("lu")), capped(substring("umo"))] },
     Survey { register: :international, attempts: [full(substring("m")), full(prefix("lumo"))] },
   ]
-  wanted: List<Pattern> = [
+  deep: List<Pattern> = [
     :anywhere("lumo"),
     :around("l", "mo"),
     :around("lu", "o"),
     :around("lum", ""),
   ]
-  expect gaps(wanted, surveys) == [
+  expect gaps(deep, surveys) == [
     Gap { pattern: :anywhere("lumo"), reasons: [(:national, :capped)] },
     Gap { pattern: :around("l", "mo"), reasons: [(:national, :not_searched)] },
     Gap { pattern: :around("lu", "o"), reasons: [(:international, :not_searched)] },

@@ -148,11 +148,7 @@ fn screen(job: Job, options: Options) -> (Text, Bool) {
   }
 
   claim any report.render(findings, _) returned text {
-    result
-      == (
-        text,
-        every finding in findings { finding.gaps.is_empty() and finding.pattern_gaps.is_empty() },
-      )
+    result == (text, every finding in findings { has_no_gaps(finding) })
   }
 
   // The names are planned together, since one search may serve several.
@@ -185,15 +181,16 @@ fn screen(job: Job, options: Options) -> (Text, Bool) {
         options.top,
         job.client,
       ),
-      variation_count: exact.size,
-      gaps: coverage.gaps(exact, surveys),
-      pattern_count: patterns_by_name[at].size,
-      pattern_gaps: coverage.gaps(patterns_by_name[at], surveys),
+      variations: coverage.of_patterns(exact, surveys),
+      patterns: if options.deep {
+        coverage.of_patterns(patterns_by_name[at], surveys)
+      } else {
+        none
+      },
     })
   }
 
-  is_all_checked = findings.all(each => each.gaps.is_empty() and each.pattern_gaps.is_empty())
-  (report.render(findings, surveys), is_all_checked)
+  (report.render(findings, surveys), findings.all(finding => finding.is_all_checked()))
 }
 
 fn patterns_for(candidate: Candidate, wanted: [Variation], options: Options) -> List<Pattern> {
@@ -212,14 +209,16 @@ spec fn is_finding_for(
   finding.candidate == candidate
     and finding.shortlist
       == shortlist.rank(candidate, Lookup.of(wanted), seen, job.rules, options.top, job.client)
-    and finding.variation_count == patterns.exact(candidate, wanted).size
-    and finding.gaps == coverage.gaps(patterns.exact(candidate, wanted), surveys)
+    and finding.variations == coverage.of_patterns(patterns.exact(candidate, wanted), surveys)
     and if options.deep {
-      deep = patterns.deep(candidate, wanted)
-      finding.pattern_count == deep.size and finding.pattern_gaps == coverage.gaps(deep, surveys)
+      finding.patterns == coverage.of_patterns(patterns.deep(candidate, wanted), surveys)
     } else {
-      finding.pattern_count == 0 and finding.pattern_gaps.is_empty()
+      finding.patterns is none
     }
+}
+
+spec fn has_no_gaps(finding: Finding) -> Bool {
+  finding.variations.gaps.is_empty() and if finding.patterns is some(deep) { deep.gaps.is_empty() }
 }
 
 fn main() -> u8 {

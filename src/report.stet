@@ -1,7 +1,7 @@
 // The report for the lawyer: each name's shortlist and what wasn't checked, and then the searches.
 import printf
 import unicode
-import ./coverage { Gap, Status }
+import ./coverage { Coverage, Gap, Status }
 import ./searches { Ending, Outcome, Survey }
 import ./shortlist { Entry, Shortlist }
 import ./variations { Candidate }
@@ -11,10 +11,13 @@ const page_width = 96
 pub data Finding {
   candidate: Candidate,
   shortlist: Shortlist,
-  variation_count: Size,
-  gaps: List<Gap>,
-  pattern_count: Size = 0,  // A name has patterns just when --deep is given.
-  pattern_gaps: List<Gap> = [],
+  variations: Coverage,
+  patterns: Coverage?,  // none without --deep
+}
+
+pub fn Finding.is_all_checked(self) -> Bool {
+  has_pattern_gaps = @patterns is some(patterns) and not patterns.gaps.is_empty()
+  @variations.gaps.is_empty() and not has_pattern_gaps
 }
 
 pub fn render(findings: [Finding], surveys: [Survey]) -> Text {
@@ -27,15 +30,13 @@ pub fn render(findings: [Finding], surveys: [Survey]) -> Text {
 
 fn name_section(finding: Finding) -> Text {
   claim result.starts_with("== {printf.replace_control_chars(finding.candidate.name)}, in ")
-  claim result.ends_with(
-    " ==\n{shortlist_table(finding.shortlist)}\n{coverage_summary(finding)}{pattern_summary(finding)}"
-  )
+  claim result.ends_with(" ==\n{shortlist_table(finding.shortlist)}\n{what_was_checked(finding)}")
 
   name = printf.replace_control_chars(finding.candidate.name)
   classes = finding.candidate.classes.map(class => "{class}").join(", ")
   noun = if finding.candidate.classes.size == 1 { "class" } else { "classes" }
   heading = "== {name}, in {noun} {classes} =="
-  "{heading}\n{shortlist_table(finding.shortlist)}\n{coverage_summary(finding)}{pattern_summary(finding)}"
+  "{heading}\n{shortlist_table(finding.shortlist)}\n{what_was_checked(finding)}"
 }
 
 fn shortlist_table(list: Shortlist) -> Text {
@@ -116,32 +117,35 @@ fn shortlist_row(entry: Entry) -> List<Text> {
   ]
 }
 
-fn coverage_summary(finding: Finding) -> Text {
-  claim result.starts_with(
-    "Variations checked at both registers: {finding.variation_count - finding.gaps.size} of {finding.variation_count}."
-  )
-  claim every gap in finding.gaps { has_word(result, gap.pattern.text()) }
-
-  checked = finding.variation_count - finding.gaps.size
-  var text = "Variations checked at both registers: {checked} of {finding.variation_count}.\n"
-  if finding.gaps.any(gap => gap.pattern.is_own_spelling(finding.candidate)) {
-    text.add("WARNING: the name's own spelling wasn't checked, so an exact match may be missing.\n")
+fn what_was_checked(finding: Finding) -> Text {
+  claim result.starts_with(coverage_summary("Variations", finding.variations, warning(finding)))
+  claim if finding.patterns is some(patterns) {
+    result.ends_with(coverage_summary("Patterns", patterns))
   }
 
-  text + gaps_by_reason(finding.gaps)
+  var text = coverage_summary("Variations", finding.variations, warning(finding))
+  if finding.patterns is some(patterns) { text.add(coverage_summary("Patterns", patterns)) }
+  text
 }
 
-fn pattern_summary(finding: Finding) -> Text {
-  claim if finding.pattern_count > 0 {
-    result.starts_with(
-      "Patterns checked at both registers: {finding.pattern_count - finding.pattern_gaps.size} of {finding.pattern_count}."
-    ) and every gap in finding.pattern_gaps { has_word(result, gap.pattern.text()) }
+fn warning(finding: Finding) -> Text {
+  if finding.variations.gaps.any(gap => gap.pattern.is_own_spelling(finding.candidate)) {
+    "WARNING: the name's own spelling wasn't checked, so an exact match may be missing.\n"
+  } else {
+    ""
   }
+}
 
-  if finding.pattern_count == 0 { return "" }
-  checked = finding.pattern_count - finding.pattern_gaps.size
-  count = "Patterns checked at both registers: {checked} of {finding.pattern_count}.\n"
-  count + gaps_by_reason(finding.pattern_gaps)
+// `note` goes between the count and the gaps.
+fn coverage_summary(subject: Str, coverage: Coverage, note: Str = "") -> Text {
+  claim result.starts_with(
+    "{subject} checked at both registers: {coverage.total - coverage.gaps.size} of {coverage.total}."
+  )
+  claim every gap in coverage.gaps { has_word(result, gap.pattern.text()) }
+
+  checked = coverage.total - coverage.gaps.size
+  count = "{subject} checked at both registers: {checked} of {coverage.total}.\n"
+  "{count}{note}{gaps_by_reason(coverage.gaps)}"
 }
 
 fn gaps_by_reason(gaps: [Gap]) -> Text {

@@ -11,8 +11,8 @@ fn finding(marks: [Mark], take gaps: List<Gap> = [], top: Size = 2) -> Finding {
   Finding {
     candidate: name,
     shortlist: shortlist.rank(name, lookup(name), seen, studio_rules(), top, []),
-    variation_count: 500,
-    gaps,
+    variations: Coverage { total: 500, gaps },
+    patterns: none,
   }
 }
 
@@ -44,12 +44,12 @@ test "a name's section has its shortlist, and its gaps grouped by their reasons"
 }
 
 test "a section ends with its patterns' count, and the unchecked ones by their reasons" {
-  pattern_gaps: List<Gap> = [
+  gaps: List<Gap> = [
     Gap { pattern: :anywhere("kwik"), reasons: [(:national, :capped)] },
     Gap { pattern: :around("k", "ik"), reasons: [(:international, :failed)] },
     Gap { pattern: :around("", "wik"), reasons: [(:national, :capped)] },
   ]
-  expect name_section(Finding { ..finding([]), pattern_count: 5, pattern_gaps }) == """
+  expect name_section(Finding { ..finding([]), patterns: Coverage { total: 5, gaps } }) == """
     == Kwik, in classes 9, 11 ==
     The searches found no close mark.
 
@@ -69,7 +69,7 @@ test "a long list of gaps is wrapped, and none is dropped" {
     reasons: [(:national, :not_searched)],
   })
 
-  lines = coverage_summary(finding([], gaps)).lines().map(line => "{line}")
+  lines = what_was_checked(finding([], gaps)).lines().map(line => "{line}")
   expect lines.all(line => line.size <= 96)
   expect lines[2..].join(" ").words().map(word => "{word}") == gaps.map(gap => gap.pattern.text())
 }
