@@ -2,6 +2,8 @@
 // so a mistake in planning the searches can waste requests, but can't make a name look clear.
 import ./patterns { Pattern }
 import ./searches { Attempt, Register, Survey }
+import ./spellings { OwnSpellings }
+import ./variations { Variation }
 
 pub type Status = checked | capped | failed | not_searched
 
@@ -13,7 +15,6 @@ spec fn is_checked(pattern: Pattern, attempts: [Attempt]) -> Bool {
       (:prefix, :anywhere(_)) => false
       (:substring, :exactly(run) | :anywhere(run)) => run.contains(text)
       (:substring, :around(start, end)) => start.contains(text) or end.contains(text)
-      (_, :unsearchable(_)) => false
     }
   }
 }
@@ -33,11 +34,35 @@ pub fn status(pattern: Pattern, attempts: [Attempt]) -> Status {
   if attempts.any(a => pattern.is_covered_by(a.search)) { :failed } else { :not_searched }
 }
 
-// A pattern that wasn't checked, and its status at each register that left it so.
-pub data Gap { pattern: Pattern, reasons: List<(Register, Status)> }
+// A variation or a pattern that wasn't checked, and its status at each register that left it so.
+pub data Gap { text: Text, reasons: List<(Register, Status)> }
 
 // How many of a name's variations, or of its patterns, there are, and which weren't checked.
 pub data Coverage { total: Size, gaps: List<Gap> }
+
+// An own spelling that can't be searched for counts as one more variation, and is always a gap.
+pub fn of_variations(variations: [Variation], own: OwnSpellings, surveys: [Survey]) -> Coverage {
+  spec searchable = gaps(variations.map(variation => Pattern.exactly(variation.key)), surveys)
+  claim if own.second is some(:unsearchable(text)) {
+    result.total == variations.size + 1
+      and result.gaps.size == searchable.size + 1
+      and result.gaps[..searchable.size] == searchable
+      and result.gaps[searchable.size].text == text
+      and result.gaps[searchable.size].reasons.map(reason => reason.0)
+        == surveys.map(s => s.register)
+  } else {
+    result.total == variations.size and result.gaps == searchable
+  }
+
+  var coverage = of_patterns(variations.map(variation => Pattern.exactly(variation.key)), surveys)
+  if own.second is some(:unsearchable(text)) {
+    reasons = surveys.map(survey => (survey.register, Status.not_searched))
+    coverage.total += 1
+    coverage.gaps.push(Gap { text, reasons })
+  }
+
+  coverage
+}
 
 pub fn of_patterns(patterns: [Pattern], surveys: [Survey]) -> Coverage {
   claim result.total == patterns.size and result.gaps == gaps(patterns, surveys)
@@ -47,18 +72,16 @@ pub fn of_patterns(patterns: [Pattern], surveys: [Survey]) -> Coverage {
 
 // Returns the patterns that some register didn't check, in their own order.
 fn gaps(patterns: [Pattern], surveys: [Survey]) -> List<Gap> {
-  claim result.map(gap => gap.pattern)
-    == patterns.filter(pattern => any s in surveys { not is_checked(pattern, s.attempts) })
-
-  // A gap names just the registers that didn't check it.
-  claim every gap in result {
-    gap.reasons.map(reason => reason.0) == unchecked_at(gap.pattern, surveys)
-  }
+  // Each has a gap, which names just the registers that didn't check it.
+  claim result.map(gap => (gap.text, gap.reasons.map(reason => reason.0)))
+    == patterns
+      .filter(pattern => any s in surveys { not is_checked(pattern, s.attempts) })
+      .map(pattern => (pattern.text(), unchecked_at(pattern, surveys)))
 
   var found = List<Gap>()
   for pattern in patterns {
     reasons = reasons_unchecked(pattern, surveys)
-    if not reasons.is_empty() { found.push(Gap { pattern, reasons }) }
+    if not reasons.is_empty() { found.push(Gap { text: pattern.text(), reasons }) }
   }
 
   found

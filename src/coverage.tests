@@ -25,11 +25,8 @@ test "a variation is a gap unless both registers checked it" {
   ]
   variations = ["kwik", "kwyk", "quik"].map(key => Pattern.exactly(key))
   expect gaps(variations, surveys) == [
-    Gap { pattern: :exactly("kwyk"), reasons: [(:international, :not_searched)] },
-    Gap {
-      pattern: :exactly("quik"),
-      reasons: [(:national, :not_searched), (:international, :capped)],
-    },
+    Gap { text: "kwyk", reasons: [(:international, :not_searched)] },
+    Gap { text: "quik", reasons: [(:national, :not_searched), (:international, :capped)] },
   ]
 }
 
@@ -45,8 +42,8 @@ test "a pattern is a gap unless each register has one full search that covers it
     :around("lum", ""),
   ]
   expect gaps(deep, surveys) == [
-    Gap { pattern: :anywhere("lumo"), reasons: [(:national, :capped)] },
-    Gap { pattern: :around("l", "mo"), reasons: [(:national, :not_searched)] },
-    Gap { pattern: :around("lu", "o"), reasons: [(:international, :not_searched)] },
+    Gap { text: "*lumo*", reasons: [(:national, :capped)] },
+    Gap { text: "l*mo", reasons: [(:national, :not_searched)] },
+    Gap { text: "lu*o", reasons: [(:international, :not_searched)] },
   ]
 }

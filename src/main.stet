@@ -13,6 +13,7 @@ import web
 import ./coverage
 import ./owners { Owner }
 import ./patterns { Pattern }
+import ./planner { Targets }
 import ./register { Connection }
 import ./report { Finding }
 import ./resemblance { Lookup }
@@ -157,12 +158,16 @@ fn screen(job: Job, options: Options) -> (Text, Bool) {
     patterns_for(job.candidates[at], variations_by_name[at], options)
   })
 
-  wanted = variations_by_name.flat_map(list => list)
+  targets = Targets {
+    own_spellings: job.candidates.map(candidate => candidate.own_spellings),
+    variations: variations_by_name.flat_map(list => list),
+  }
+
   deep = patterns_by_name.flat_map(list => list)
   (national, international) = tasks.all(
-    () => survey.run(:national, job.national, wanted, deep, options.national_requests),
+    () => survey.run(:national, job.national, targets, deep, options.national_requests),
     () => survey.run(
-      :international, job.international, wanted, deep, options.international_requests,
+      :international, job.international, targets, deep, options.international_requests,
     ),
   )
 
@@ -170,7 +175,6 @@ fn screen(job: Job, options: Options) -> (Text, Bool) {
   seen = shortlist.sightings(surveys)
   var findings = List<Finding>()
   for at, candidate in job.candidates {
-    exact = patterns.exact(candidate, variations_by_name[at])
     findings.push(Finding {
       candidate,
       shortlist: shortlist.rank(
@@ -181,7 +185,7 @@ fn screen(job: Job, options: Options) -> (Text, Bool) {
         options.top,
         job.client,
       ),
-      variations: coverage.of_patterns(exact, surveys),
+      variations: coverage.of_variations(variations_by_name[at], candidate.own_spellings, surveys),
       patterns: if options.deep {
         coverage.of_patterns(patterns_by_name[at], surveys)
       } else {
@@ -209,7 +213,7 @@ spec fn is_finding_for(
   finding.candidate == candidate
     and finding.shortlist
       == shortlist.rank(candidate, Lookup.of(wanted), seen, job.rules, options.top, job.client)
-    and finding.variations == coverage.of_patterns(patterns.exact(candidate, wanted), surveys)
+    and finding.variations == coverage.of_variations(wanted, candidate.own_spellings, surveys)
     and if options.deep {
       finding.patterns == coverage.of_patterns(patterns.deep(candidate, wanted), surveys)
     } else {

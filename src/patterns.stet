@@ -1,6 +1,5 @@
 // The shapes of mark that the searches look for: a name's variations, and the wider patterns that
 // --deep adds.
-import ./names
 import ./searches { Search }
 import ./variations { Candidate, Variation }
 
@@ -9,11 +8,10 @@ pub type Pattern =
   | exactly(Text)       // A variation is checked as a pattern with no *.
   | anywhere(Text)      // *lumo*
   | around(Text, Text)  // lu*o
-  | unsearchable(Text)  // A name as it's typed, if a register may see no letter or digit in it.
 
 pub fn Pattern.text(self) -> Text {
   match self {
-    :exactly(key) | :unsearchable(key) => key
+    :exactly(key) => key
     :anywhere(run) => "*{run}*"
     :around(start, end) => "{start}*{end}"
   }
@@ -24,7 +22,6 @@ pub fn Pattern.runs(self) -> List<Text> {
   match self {
     :exactly(run) | :anywhere(run) => [run]
     :around(start, end) => [start, end].filter(run => run != "")
-    :unsearchable(_) => []
   }
 }
 
@@ -35,7 +32,6 @@ pub spec fn fits(key: Str, pattern: Pattern) -> Bool {
     :anywhere(run) => key.contains(run)
     :around(start, end) =>
       key.size >= start.size + end.size and key.starts_with(start) and key.ends_with(end)
-    :unsearchable(_) => key == ""
   }
 }
 
@@ -46,30 +42,6 @@ pub fn Pattern.is_covered_by(self, search: Search) -> Bool {
     :anywhere(run) => search.kind is :substring and search.covers(run)
     :around(start, end) =>
       search.covers(start) or (search.kind is :substring and search.covers(end))
-    :unsearchable(_) => false
-  }
-}
-
-// Returns what the report counts as a name's variations. A second spelling with no letters can't be
-// searched for, but it still counts, or the name would look clear beside an identical mark.
-pub fn exact(candidate: Candidate, variations: [Variation]) -> List<Pattern> {
-  claim result.size == variations.size + if candidate.second_key == "" { 1 } else { 0 }
-  claim every at, variation in variations { result[at] == :exactly(variation.key) }
-  claim if candidate.second_key == "" { result[variations.size] is :unsearchable(_) }
-
-  var found = variations.map(variation => Pattern.exactly(variation.key))
-  if candidate.second_key == "" {
-    found.push(:unsearchable(names.without_separators(candidate.name)))
-  }
-
-  found
-}
-
-pub fn Pattern.is_own_spelling(self, candidate: Candidate) -> Bool {
-  match self {
-    :exactly(key) => key == candidate.key or key == candidate.second_key
-    :unsearchable(_) => true
-    :anywhere(_) | :around(_, _) => false
   }
 }
 

@@ -3,6 +3,7 @@
 import ./coverage
 import ./patterns { Pattern }
 import ./searches { Attempt, Search }
+import ./spellings { OwnSpellings }
 import ./variations { Variation }
 
 // A longer substring is seldom any more selective. A prefix can be of any length.
@@ -13,41 +14,50 @@ const shortest_shared = 5
 
 const max_tries_of_a_search = 2
 
+// What the searches are for, apart from the patterns. The names are planned together, since one
+// search may serve several.
+pub data Targets { own_spellings: List<OwnSpellings>, variations: List<Variation> }
+
 // Returns none once no search is worth a request.
-pub fn next_search(variations: [Variation], attempts: [Attempt], requests_left: Int) -> Search? {
+pub fn next_search(targets: Targets, attempts: [Attempt], requests_left: Int) -> Search? {
   // A register that's failing is asked for a name itself, while there's one left to ask for.
   claim if attempts.last() is some(last)
       and last.outcome is :failed(_)
-      and any v in variations { is_unasked(v, attempts) } {
+      and any own in targets.own_spellings {
+        any key in own.keys() { is_unasked(key, attempts) }
+      } {
     result is some(search)
       and search.kind is :prefix
-      and any v in variations { is_unasked(v, attempts) and v.key == search.text }
+      and is_unasked(search.text, attempts)
+      and any own in targets.own_spellings { own.keys().has(search.text) }
   }
 
-  open = variations.filter(v => coverage.status(:exactly(v.key), attempts) is not :checked)
+  unchecked = targets.own_spellings
+    .flat_map(own => own.keys())
+    .filter(key => not is_key_checked(key, attempts))
 
   // A failure may mean that the search was too much for the register, and a few more would get it
   // left alone, so the narrowest searches go next.
   if attempts.last()?.outcome is some(:failed(_)) {
-    unasked =
-      open.filter(v => v.changes == 0 and not attempts.any(a => a.search == narrowest(v.key)))
-    if unasked.min_by(v => failures(v.key, attempts)) is some(v) { return narrowest(v.key) }
+    unasked = unchecked.filter(key => not attempts.any(a => a.search == narrowest(key)))
+    if unasked.min_by(key => failures(key, attempts)) is some(key) { return narrowest(key) }
   }
 
   // An exact match matters most, so the names' own spellings come first, and a request is kept back
   // for each one's narrowest search.
-  waiting = open.filter(v => v.changes == 0 and not is_used_up(narrowest(v.key), attempts))
-  own_keys = Set.of(waiting.map(v => v.key)).keys()
+  waiting = unchecked.filter(key => not is_used_up(narrowest(key), attempts))
+  own_keys = Set.of(waiting).keys()
 
   // A name whose searches failed waits for the others, or it could use up their requests, or get
   // the register left alone before they're asked for.
   fewest_failures = own_keys.map(key => failures(key, attempts)).min()
   due_keys = own_keys.filter(key => failures(key, attempts) == fewest_failures)
   if due_keys.first() is some(key) and requests_left <= own_keys.size {
-    if has_sharing_failed(variations, attempts) { return narrowest(key) }
-    return shared_search(waiting, attempts) else narrowest(key)
+    if has_sharing_failed(targets.own_spellings, attempts) { return narrowest(key) }
+    return shared_search(targets.own_spellings, waiting, attempts) else narrowest(key)
   }
 
+  open = targets.variations.filter(v => not is_key_checked(v.key, attempts))
   best = best_search(weigh_searches(open), attempts, search => {
     due_keys.is_empty() or due_keys.any(key => search.covers(key))
   })
@@ -56,30 +66,38 @@ pub fn next_search(variations: [Variation], attempts: [Attempt], requests_left: 
   best else due_keys.first().map(key => narrowest(key))
 }
 
-// Whether this is an own spelling that's unchecked, and hasn't been tried whole as a prefix.
-spec fn is_unasked(variation: Variation, attempts: [Attempt]) -> Bool {
-  variation.changes == 0
-    and coverage.status(:exactly(variation.key), attempts) is not :checked
-    and not any a in attempts { a.search.kind is :prefix and a.search.text == variation.key }
+fn is_key_checked(key: Str, attempts: [Attempt]) -> Bool {
+  coverage.status(:exactly(key), attempts) is :checked
 }
 
-// Returns the best search for several of these names at once, if any are enough alike.
-fn shared_search(spellings: [Variation], attempts: [Attempt]) -> Search? {
-  var weights = weigh_searches(spellings)
-
-  // An own spelling weighs 1, so this drops the many searches that cover just one.
-  weights.retain((search, weight) => weight > 1.0 and search.text.char_count() >= shortest_shared)
-  best_search(weights, attempts, search => covers_several_names(search, spellings))
+// Whether this key is unchecked, and hasn't been tried whole as a prefix.
+spec fn is_unasked(key: Text, attempts: [Attempt]) -> Bool {
+  coverage.status(:exactly(key), attempts) is not :checked
+    and not any a in attempts { a.search.kind is :prefix and a.search.text == key }
 }
 
-fn has_sharing_failed(variations: [Variation], attempts: [Attempt]) -> Bool {
-  attempts.any(a => a.outcome is not :full(_) and covers_several_names(a.search, variations))
+// Returns the best search for several of the waiting names at once, if any are enough alike.
+fn shared_search(names: [OwnSpellings], waiting: [Text], attempts: [Attempt]) -> Search? {
+  var counts = Map<Search, F64>()
+  for key in waiting {
+    for search in searches_covering(key) { counts.get_or_insert(search, 0.0) += 1.0 }
+  }
+
+  // Most searches cover just one spelling, and counting drops those sooner than the test below.
+  counts.retain((search, count) => count >= 2.0 and search.text.char_count() >= shortest_shared)
+  best_search(counts, attempts, search => {
+    are_several(names, key => search.covers(key) and waiting.has(key))
+  })
 }
 
-// A name's two spellings count as one name.
-fn covers_several_names(search: Search, variations: [Variation]) -> Bool {
-  covered = variations.filter(v => v.changes == 0 and search.covers(v.key))
-  Set.of(covered.map(v => v.second_of else v.key)).size >= 2
+fn has_sharing_failed(names: [OwnSpellings], attempts: [Attempt]) -> Bool {
+  attempts.any(a => a.outcome is not :full(_) and are_several(names, key => a.search.covers(key)))
+}
+
+// Whether more than one name has an own spelling that's covered. A name that's given twice is one.
+fn are_several(names: [OwnSpellings], is_covered: fn(Str) -> Bool) -> Bool {
+  covered = names.filter(own => own.keys().any(key => is_covered(key)))
+  covered.any(own => own.first != covered[0].first)
 }
 
 // Returns none once no search could check another of the patterns.

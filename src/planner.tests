@@ -1,11 +1,11 @@
 import random
-import ./samples { Word, candidate, mark, prefix, spell, substring }
+import ./samples { Word, candidate, mark, prefix, spell, substring, targets_of }
 import ./searches { Page }
 
 // Plans against a register that holds marks with these keys, and returns at most `cap` at a time.
 // A request fails if `failing` is true at its position, or if it covers a key in `spoilers`.
 fn plan(
-  variations: [Variation],
+  targets: Targets,
   held: [Text],
   cap: Int,
   budget: Int,
@@ -14,7 +14,7 @@ fn plan(
 ) -> List<Attempt> {
   var attempts = List<Attempt>()
   while attempts.size < budget {
-    search = next_search(variations, attempts, budget - attempts.size) else break
+    search = next_search(targets, attempts, budget - attempts.size) else break
     if failing.get(attempts.size) == true or spoilers.any(key => search.covers(key)) {
       attempts.push(Attempt { search, outcome: :failed("503") })
       continue
@@ -33,86 +33,89 @@ fn ask(search: Search, held: [Text], cap: Int) -> Attempt {
   Attempt { search, outcome: searches.outcome_of(Page { total: found.size, marks }) }
 }
 
-fn count_checked(variations: [Variation], attempts: [Attempt]) -> Int {
-  variations.count(v => coverage.status(:exactly(v.key), attempts) is :checked)
+fn count_checked(targets: Targets, attempts: [Attempt]) -> Int {
+  targets.variations.count(v => coverage.status(:exactly(v.key), attempts) is :checked)
 }
 
 test "one search is enough for variations that share most of their letters" {
-  variations = candidate("Kodama").variations(2)
-  expect variations.size == 3
-  expect plan(variations, [], 5, 20).map(a => a.search) == [substring("odama")]
+  targets = targets_of(["Kodama"], 2)
+  expect targets.variations.size == 3
+  expect plan(targets, [], 5, 20).map(a => a.search) == [substring("odama")]
 }
 
 test "a capped search is followed by narrower ones" {
-  variations = candidate("Kodama").variations(2)
-  attempts = plan(variations, ["sodama", "rodama", "kodama"], 2, 20)
+  targets = targets_of(["Kodama"], 2)
+  attempts = plan(targets, ["sodama", "rodama", "kodama"], 2, 20)
   expect attempts[0].outcome is :capped(_) and attempts.size == 3
-  expect count_checked(variations, attempts) == 3
+  expect count_checked(targets, attempts) == 3
 }
 
 test "with one request for each name, each goes to a name's own spelling" {
-  variations = candidate("Kwiklite").variations(2) + candidate("Lumo").variations(2)
-  expect plan(variations, [], 5, 2).map(a => a.search) == [prefix("kwiklite"), prefix("lumo")]
+  targets = targets_of(["Kwiklite", "Lumo"], 2)
+  expect plan(targets, [], 5, 2).map(a => a.search) == [prefix("kwiklite"), prefix("lumo")]
 }
 
 test "a name's own spelling is searched for even when that's sure to be capped" {
-  variations = candidate("Lumos").variations(0) + candidate("Lumo").variations(0)
-  attempts = plan(variations, ["lumo", "lumosa", "lumosi"], 1, 2)
+  targets = targets_of(["Lumos", "Lumo"], 0)
+  attempts = plan(targets, ["lumo", "lumosa", "lumosi"], 1, 2)
   expect attempts.map(a => a.search) == [prefix("lumos"), prefix("lumo")]
   expect attempts[1].marks()[0].name == "lumo"
 
   // The same goes when there are requests to spare.
-  expect next_search(variations, attempts[..1], 20) == prefix("lumo")
+  expect next_search(targets, attempts[..1], 20) == prefix("lumo")
 }
 
 test "a name's own spelling is searched first, even if another search would cover more" {
   others =
     ["kwika", "kwikb", "kwikc", "kwikd", "kwike", "kwikf"].map(key => Variation { key, changes: 1 })
-  expect next_search(others + [Variation { key: "lumo", changes: 0 }], [], 20) is some(search)
+  lumo = targets_of(["Lumo"], 0)
+  expect next_search(Targets { ..lumo, variations: others + lumo.variations }, [], 20)
+      is some(search)
     and search.covers("lumo")
 }
 
 test "a variation with one change weighs more than two with three" {
   distant = ["kwika", "kwikb"].map(key => Variation { key, changes: 3 })
-  expect next_search(distant + [Variation { key: "lumo", changes: 1 }], [], 20) is some(search)
-    and search.covers("lumo")
+  near = Variation { key: "lumo", changes: 1 }
+  targets = Targets { own_spellings: [], variations: distant + [near] }
+  expect next_search(targets, [], 20) is some(search) and search.covers("lumo")
 }
 
 test "a search that fails is tried once more, and then another is chosen" {
-  variations = candidate("Kodama").variations(2)
+  targets = targets_of(["Kodama"], 2)
   failed = Attempt { search: substring("odama"), outcome: :failed("503") }
   own = ask(prefix("kodama"), [], 5)
-  expect next_search(variations, [failed], 9) == own.search
-  expect next_search(variations, [failed, own], 9) == failed.search
-  expect next_search(variations, [failed, own, failed], 9) is some(other) and other != failed.search
+  expect next_search(targets, [failed], 9) == own.search
+  expect next_search(targets, [failed, own], 9) == failed.search
+  expect next_search(targets, [failed, own, failed], 9) is some(other) and other != failed.search
 }
 
 test "after a failure, a second spelling is asked for like the first" {
   failed = Attempt { search: prefix("coeur"), outcome: :failed("504") }
-  expect next_search(candidate("Cœur").variations(2), [failed], 9) == prefix("cœur")
+  expect next_search(targets_of(["Cœur"], 2), [failed], 9) == prefix("cœur")
 }
 
 test "after a search is rejected, no wider one is tried" {
   rejected = Attempt { search: substring("kodama"), outcome: :rejected }
-  variations = [Variation { key: "kodama", changes: 1 }]
-  expect next_search(variations, [rejected], 9) == prefix("kodama")
-  expect next_search(variations, [Attempt { ..rejected, search: prefix("kodama") }], 9) is none
+  targets = Targets { own_spellings: [], variations: [Variation { key: "kodama", changes: 1 }] }
+  expect next_search(targets, [rejected], 9) == prefix("kodama")
+  expect next_search(targets, [Attempt { ..rejected, search: prefix("kodama") }], 9) is none
 }
 
 test "with enough requests, all that could be checked is, and none is wasted" (
   name: Word,
   others: List<Word>,
 ) {
-  variations = candidate(spell(name)).variations(1)
+  targets = targets_of([spell(name)], 1)
   held = others.map(word => spell(word))
-  attempts = plan(variations, held, 1, 10_000)
-  for v in variations {
+  attempts = plan(targets, held, 1, 10_000)
+  for v in targets.variations {
     expect (coverage.status(:exactly(v.key), attempts) is :checked)
       == (held.count(key => key.starts_with(v.key)) <= 1)
   }
 
   for at, attempt in attempts {
-    expect variations.any(v => {
+    expect targets.variations.any(v => {
       attempt.search.covers(v.key)
         and coverage.status(:exactly(v.key), attempts[..at]) is not :checked
     })
@@ -128,7 +131,7 @@ test "with a request for each name, every own spelling that could be checked is"
 ) {
   keys = [spell(first), spell(second)]
   held = others.map(word => spell(word))
-  attempts = plan(keys.flat_map(key => candidate(key).variations(2)), held, 1, each(2, 3, 4))
+  attempts = plan(targets_of(keys, 2), held, 1, each(2, 3, 4))
   missed = keys.filter(key => {
     held.count(other => other.starts_with(key)) <= 1
       and coverage.status(:exactly(key), attempts) is not :checked
@@ -169,8 +172,8 @@ test "with no request to spare, names that are alike share a search until one ha
   spelled = names.map(((before, root, after)) => spell(before)[1..] + root.name + spell(after)[1..])
   keys = Set.of(spelled).keys()
   held: List<Text> = List.filled_by(5, at => if is_crowded[at] { spelled[at] } else { "x" })
-  variations = keys.flat_map(key => candidate(key).variations(1))
-  attempts = plan(variations, held, 1, budget, failing[..each(0, 6)])
+  targets = targets_of(keys, 1)
+  attempts = plan(targets, held, 1, budget, failing[..each(0, 6)])
   for at, attempt in attempts {
     waiting = keys.filter(key => not had_its_chance(key, attempts[..at]))
     if budget - at > waiting.size { continue }
@@ -186,30 +189,28 @@ test "with no request to spare, names that are alike share a search until one ha
   }
 }
 
-fn own_spellings(names: [Str]) -> List<Variation> {
-  names.flat_map(name => candidate(name).variations(0))
-}
-
 test "a name's two spellings, or a name that's given twice, aren't several names" {
-  variations = own_spellings(["Smørrebrød", "SMØRREBRØD"])
-  expect plan(variations, [], 5, 2).map(a => a.search)
-    == [prefix("smorrebrod"), prefix("smørrebrød")]
+  targets = targets_of(["Smørrebrød", "SMØRREBRØD"], 0)
+  expect plan(targets, [], 5, 2).map(a => a.search) == [prefix("smorrebrod"), prefix("smørrebrød")]
 
   // So a capped search for both doesn't keep other names from sharing one.
   capped = ask(substring("rrebr"), ["rrebr"], 0)
-  expect next_search(variations + own_spellings(["Lumora Ax", "Lumora Bx"]), [capped], 4)
-    == prefix("lumora")
+  expect next_search(
+    targets_of(["Smørrebrød", "SMØRREBRØD", "Lumora Ax", "Lumora Bx"], 0),
+    [capped],
+    4,
+  ) == prefix("lumora")
 }
 
 test "names share a search for their second spellings too" {
-  variations = own_spellings(["Чайка Один", "Чайка Два", "Чайка Три"])
-  expect plan(variations, [], 5, 2).map(a => a.search) == [prefix("чайка"), prefix("чаика")]
+  targets = targets_of(["Чайка Один", "Чайка Два", "Чайка Три"], 0)
+  expect plan(targets, [], 5, 2).map(a => a.search) == [prefix("чайка"), prefix("чаика")]
 }
 
 test "a shared search that fell short while requests were to spare stops later sharing" {
-  variations = own_spellings(["Lumora Ax", "Lumora Bx", "Nordika Ax", "Nordika Bx"])
+  targets = targets_of(["Lumora Ax", "Lumora Bx", "Nordika Ax", "Nordika Bx"], 0)
   outcome = each(searches.Outcome.rejected, :capped(Page { total: 9, marks: [] }))
-  expect next_search(variations, [Attempt { search: prefix("nord"), outcome }], 4)
+  expect next_search(targets, [Attempt { search: prefix("nord"), outcome }], 4)
     == prefix("lumoraax")
 }
 
@@ -224,8 +225,8 @@ test "with a request for each name, each has its chance whichever requests fail"
   failing: [Bool; 5],
 ) {
   keys = names.map(word => spell(word))
-  variations = keys.flat_map(key => candidate(key).variations(1))
-  attempts = plan(variations, others.map(word => spell(word)), 1, each(3, 4, 5), failing)
+  targets = targets_of(keys, 1)
+  attempts = plan(targets, others.map(word => spell(word)), 1, each(3, 4, 5), failing)
   expect Set.of(keys).count(key => not had_its_chance(key, attempts))
     <= requests_lost(keys, attempts)
 }
@@ -236,9 +237,9 @@ test "a name that no failure touches has its chance before other names fail four
   others: List<Word>,
 ) {
   keys = names.map(word => spell(word))
-  variations = keys.flat_map(key => candidate(key).variations(1))
+  targets = targets_of(keys, 1)
   held = others.map(word => spell(word))
-  var attempts = plan(variations, held, 1, 20, spoilers: keys[..each(1, 2)])
+  var attempts = plan(targets, held, 1, 20, spoilers: keys[..each(1, 2)])
   while attempts.count(a => a.outcome is :failed(_)) >= 4 { _ = attempts.pop() }
   for key in keys {
     expect had_its_chance(key, attempts)
@@ -250,10 +251,10 @@ test "if a register answers only names' own searches, it never fails twice befor
   names: [Word; 3],
 ) {
   keys = names.map(word => spell(word))
-  variations = keys.flat_map(key => candidate(key).variations(2))
+  targets = targets_of(keys, 2)
   var attempts = List<Attempt>()
   while not keys.all(key => is_checked(:exactly(key), attempts)) {
-    search = next_search(variations, attempts, 20 - attempts.size) else panic("a name is left")
+    search = next_search(targets, attempts, 20 - attempts.size) else panic("a name is left")
     is_own = keys.any(key => search == prefix(key))
     expect is_own or attempts.last()?.outcome is none | some(:full(_))
     attempts.push(Attempt { search, outcome: if is_own { :full([]) } else { :failed("504") } })
@@ -267,9 +268,9 @@ test "a few searches check dozens of variations, even in a crowded register" {
     List.filled_by(2 + rng.below(3), _ => "{syllables[rng.below(syllables.size)]}").join("")
   })
 
-  variations = candidate("Kwiklitic").variations(2)
-  attempts = plan(variations, held, 50, 20)
-  expect variations.size == 51 and count_checked(variations, attempts) == 51
+  targets = targets_of(["Kwiklitic"], 2)
+  attempts = plan(targets, held, 50, 20)
+  expect targets.variations.size == 51 and count_checked(targets, attempts) == 51
   expect attempts.size <= 10 and attempts.any(a => a.outcome is :capped(_))
 }
 

@@ -129,7 +129,7 @@ fn what_was_checked(finding: Finding) -> Text {
 }
 
 fn warning(finding: Finding) -> Text {
-  if finding.variations.gaps.any(gap => gap.pattern.is_own_spelling(finding.candidate)) {
+  if finding.variations.gaps.any(gap => finding.candidate.own_spellings.has(gap.text)) {
     "WARNING: the name's own spelling wasn't checked, so an exact match may be missing.\n"
   } else {
     ""
@@ -141,7 +141,7 @@ fn coverage_summary(subject: Str, coverage: Coverage, note: Str = "") -> Text {
   claim result.starts_with(
     "{subject} checked at both registers: {coverage.total - coverage.gaps.size} of {coverage.total}."
   )
-  claim every gap in coverage.gaps { has_word(result, gap.pattern.text()) }
+  claim every gap in coverage.gaps { has_word(result, gap.text) }
 
   checked = coverage.total - coverage.gaps.size
   count = "{subject} checked at both registers: {checked} of {coverage.total}.\n"
@@ -149,16 +149,16 @@ fn coverage_summary(subject: Str, coverage: Coverage, note: Str = "") -> Text {
 }
 
 fn gaps_by_reason(gaps: [Gap]) -> Text {
-  claim every gap in gaps { has_word(result, gap.pattern.text()) }
+  claim every gap in gaps { has_word(result, gap.text) }
 
   var text = ""
   groups = gaps.group_by(gap => gap.reasons)
   prove every gap in gaps { groups.get(gap.reasons) is some(alike) and alike.has(gap) }
   for reasons, group in groups {
-    invariant every gap in gaps { _rest.has(gap.reasons) or has_word(text, gap.pattern.text()) }
+    invariant every gap in gaps { _rest.has(gap.reasons) or has_word(text, gap.text) }
 
     why = reasons.map(((register, status)) => "{register.name}: {status_text(status)}").join("; ")
-    text.add("Not checked ({why}):\n{fill_lines(group.map(gap => gap.pattern.text()))}")
+    text.add("Not checked ({why}):\n{fill_lines(group.map(gap => gap.text))}")
   }
 
   text

@@ -19,12 +19,9 @@ fn finding(marks: [Mark], take gaps: List<Gap> = [], top: Size = 2) -> Finding {
 test "a name's section has its shortlist, and its gaps grouped by their reasons" {
   marks = [mark("2", "Quick", [9, 35]), mark("1", "KWIK"), mark("3", "Kwik", [25])]
   gaps: List<Gap> = [
-    Gap { pattern: :exactly("kwik"), reasons: [(:international, :capped)] },
-    Gap {
-      pattern: :exactly("quik"),
-      reasons: [(:national, :failed), (:international, :not_searched)],
-    },
-    Gap { pattern: :exactly("kwyk"), reasons: [(:international, :capped)] },
+    Gap { text: "kwik", reasons: [(:international, :capped)] },
+    Gap { text: "quik", reasons: [(:national, :failed), (:international, :not_searched)] },
+    Gap { text: "kwyk", reasons: [(:international, :capped)] },
   ]
   expect name_section(finding(marks, gaps)) == """
     == Kwik, in classes 9, 11 ==
@@ -45,9 +42,9 @@ test "a name's section has its shortlist, and its gaps grouped by their reasons"
 
 test "a section ends with its patterns' count, and the unchecked ones by their reasons" {
   gaps: List<Gap> = [
-    Gap { pattern: :anywhere("kwik"), reasons: [(:national, :capped)] },
-    Gap { pattern: :around("k", "ik"), reasons: [(:international, :failed)] },
-    Gap { pattern: :around("", "wik"), reasons: [(:national, :capped)] },
+    Gap { text: "*kwik*", reasons: [(:national, :capped)] },
+    Gap { text: "k*ik", reasons: [(:international, :failed)] },
+    Gap { text: "*wik", reasons: [(:national, :capped)] },
   ]
   expect name_section(Finding { ..finding([]), patterns: Coverage { total: 5, gaps } }) == """
     == Kwik, in classes 9, 11 ==
@@ -64,14 +61,11 @@ test "a section ends with its patterns' count, and the unchecked ones by their r
 }
 
 test "a long list of gaps is wrapped, and none is dropped" {
-  gaps = List.filled_by(400, n => Gap {
-    pattern: :exactly("kwik{n}"),
-    reasons: [(:national, :not_searched)],
-  })
+  gaps = List.filled_by(400, n => Gap { text: "kwik{n}", reasons: [(:national, :not_searched)] })
 
   lines = what_was_checked(finding([], gaps)).lines().map(line => "{line}")
   expect lines.all(line => line.size <= 96)
-  expect lines[2..].join(" ").words().map(word => "{word}") == gaps.map(gap => gap.pattern.text())
+  expect lines[2..].join(" ").words().map(word => "{word}") == gaps.map(gap => gap.text)
 }
 
 test "marks that were all cut aren't reported as no marks" {

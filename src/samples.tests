@@ -1,5 +1,6 @@
 // Values that the tests of several modules use.
 import ./owners { Owner }
+import ./planner { Targets }
 import ./resemblance { Lookup }
 import ./rules { Class, Rules }
 import ./searches { Mark, Search }
@@ -21,6 +22,13 @@ pub fn candidate(name: Str, classes: [Class] = [11]) -> Candidate {
 }
 
 pub fn lookup(name: Candidate) -> Lookup { Lookup.of(name.variations(2)) }
+
+pub fn targets_of(names: [Str], max_changes: Size) -> Targets {
+  Targets {
+    own_spellings: names.map(name => candidate(name).own_spellings),
+    variations: names.flat_map(name => candidate(name).variations(max_changes)),
+  }
+}
 
 // Generated names use only a few letters, so that the rules apply and names often meet.
 pub type Letter = c | k | i | y | w | t | e

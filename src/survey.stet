@@ -2,10 +2,9 @@
 import tasks
 import web
 import ./patterns { Pattern }
-import ./planner
+import ./planner { Targets }
 import ./register { Connection }
 import ./searches { Attempt, Ending, Register, Search, Survey }
-import ./variations { Variation }
 
 // A search is tried twice, so this gives a second search its chance too.
 const max_failures_in_a_row = 4
@@ -16,7 +15,7 @@ const longest_wait = 1m
 pub fn run(
   register: Register,
   connection: Connection,
-  variations: [Variation],
+  targets: Targets,
   deep: [Pattern],
   max_requests: Size,
 ) -> Survey {
@@ -37,13 +36,13 @@ pub fn run(
 
   // A pattern gets a request only when the variations have no use for it.
   claim every at, attempt in result.attempts {
-    planned = planner.next_search(variations, result.attempts[..at], max_requests - at)
+    planned = planner.next_search(targets, result.attempts[..at], max_requests - at)
     planned is none or planned == attempt.search
   }
 
   var attempts = List<Attempt>(), failures = 0, pause = 0s
   var ending = Ending.finished
-  while next_search(variations, deep, attempts, max_requests - attempts.size) is some(search) {
+  while next_search(targets, deep, attempts, max_requests - attempts.size) is some(search) {
     // Each request is recorded as an attempt, even if it fails, so counting those is enough.
     invariant web.Http.send.calls.size <= attempts.size <= max_requests
 
@@ -64,12 +63,12 @@ pub fn run(
 
 // The variations are planned as if there were no patterns, which get just the requests left over.
 fn next_search(
-  variations: [Variation],
+  targets: Targets,
   deep: [Pattern],
   attempts: [Attempt],
   requests_left: Int,
 ) -> Search? {
-  planner.next_search(variations, attempts, requests_left)
+  planner.next_search(targets, attempts, requests_left)
     else planner.next_deep_search(deep, attempts)
 }
 

@@ -1,4 +1,4 @@
-import ./samples { candidate }
+import ./samples { targets_of }
 
 fn empty() -> web.SendResult { web.reply(200, `{"total":0,"marks":[]}`) }
 fn busy(seconds: Str) -> web.SendResult { web.reply(429, "", [("retry-after", seconds)]) }
@@ -12,7 +12,7 @@ fn survey_with(
   var http = web.FakeHttp { replies }
   connection = register.at("https://register.example")
   survey = with Http = edit http {
-    run(:national, connection, candidate("Kodama").variations(2), deep, max_requests)
+    run(:national, connection, targets_of(["Kodama"], 2), deep, max_requests)
   }
 
   expect http.sent.size == survey.attempts.size
@@ -94,9 +94,7 @@ test "patterns get what's left of the same allowance" {
 fn survey_of_q(reply: web.SendResult) -> Survey {
   var http = web.FakeHttp { replies: List.filled(20, reply) }
   connection = register.at("https://register.example")
-  with Http = edit http {
-    run(:national, connection, candidate("Q").variations(0), finch, 20)
-  }
+  with Http = edit http { run(:national, connection, targets_of(["Q"], 0), finch, 20) }
 }
 
 test "failures in a row that end with the variations' last search leave the patterns unasked" {

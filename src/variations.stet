@@ -1,13 +1,14 @@
 // A candidate name, and the other ways to spell it that the studio's rules allow.
 import ./names
 import ./rules { Class, Rules, Swap, Symbol }
+import ./spellings { OwnSpellings }
 
 const shortest_key_word = 3
 
 pub type Candidate {
   pub readonly name: Text,  // as the studio wrote it
   pub readonly key: Text,
-  pub readonly second_key: Text,  // usually the same, and empty if a register may see no letter
+  pub readonly own_spellings: OwnSpellings,
   pub readonly classes: List<Class>,
   pub readonly letters: List<Char>,  // the key's
   pub readonly swaps: List<Swap>,
@@ -16,7 +17,7 @@ pub type Candidate {
   pub readonly uncommon_words: List<Text>,  // the name's others, in order
   pub readonly key_words: List<Text>,       // those of them that are long enough
 } where key != ""
-  claim @key == names.key(@name) and @second_key == names.second_key(@name)
+  claim @key == names.key(@name) and spellings.are_spellings_of(@own_spellings, @name)
   claim not names.is_damaged(@name)
 
 pub table BadName | message: Str {
@@ -36,7 +37,7 @@ pub fn Candidate.of(name: Str, classes: [Class], rules: Rules) -> Candidate {
   Candidate {
     name,
     key,
-    second_key: names.second_key(name),
+    own_spellings: OwnSpellings.of(name),
     classes: copy classes,
     letters: key.char_list(),
     swaps: rules.swaps(name),
@@ -47,12 +48,8 @@ pub fn Candidate.of(name: Str, classes: [Class], rules: Rules) -> Candidate {
   }
 }
 
-// A key, and the fewest changes that lead to it. The name's own spellings are those with none.
-pub data Variation {
-  key: Text,
-  changes: Int,
-  second_of: Text? = none,  // If this is a name's second spelling, that's its first.
-}
+// A key, and the fewest changes that lead to it.
+pub data Variation { key: Text, changes: Int }
 
 // The start of a variation. The name's letters from `next` on haven't been spelled yet. Symbols in
 // a row all come before the same letter, so `next_symbol` says which of those have been passed.
@@ -62,16 +59,15 @@ type Stem { text: Text, next: Size, next_symbol: Size = 0 }
 // Changes don't overlap, and apply only to the name itself, never to another change's result.
 pub fn Candidate.variations(self, max_changes: Size) -> List<Variation> {
   // Were an own spelling left out, it could go unsearched with no gap to show for it.
-  claim result.has(Variation { key: @key, changes: 0 })
-  claim @second_key == "" or any own in result { own.key == @second_key and own.changes == 0 }
+  claim every key in @own_spellings.keys() { result.has(Variation { key, changes: 0 }) }
   claim every variation in result { variation.key != "" }
 
-  var fewest_changes = Map<Text, Int>.of_pairs([(@key, 0)])
-  if @second_key != "" { fewest_changes[@second_key] = 0 }
+  own_keys = @own_spellings.keys()
+  var fewest_changes = Map<Text, Int>.of(own_keys, key => (key, 0))
   var stems = Set.of([Stem { text: "", next: 0 }]), changes = 0
   while not stems.is_empty() {
-    invariant fewest_changes.get(@key) == 0 and not fewest_changes.has("")
-    invariant @second_key == "" or fewest_changes.get(@second_key) == 0
+    invariant every own in own_keys { fewest_changes.get(own) == 0 }
+    invariant not fewest_changes.has("")
 
     for stem in stems {
       key = stem.text + Text.from_chars(@letters[stem.next..])
@@ -83,10 +79,7 @@ pub fn Candidate.variations(self, max_changes: Size) -> List<Variation> {
     changes += 1
   }
 
-  fewest_changes.map((key, fewest) => {
-    second_of: Text? = if key == @second_key and key != @key { @key } else { none }
-    Variation { key, changes: fewest, second_of }
-  })
+  fewest_changes.map((key, fewest) => Variation { key, changes: fewest })
 }
 
 fn Candidate.with_another_change(self, stems: Set<Stem>) -> Set<Stem> {
