@@ -9,84 +9,122 @@ import ./variations { Variation }
 // A longer substring is seldom any more selective. A prefix can be of any length.
 const longest_substring = 8
 
-// Names with this many letters in a row in common are worth a request that's kept back for one.
-const shortest_shared = 5
-
 const max_tries_of_a_search = 2
 
 // What the searches are for, apart from the patterns. The names are planned together, since one
-// search may serve several.
+// search may serve several. Their own spellings are among the variations.
 pub data Targets { own_spellings: List<OwnSpellings>, variations: List<Variation> }
 
-// Returns none once no search is worth a request.
-pub fn next_search(targets: Targets, attempts: [Attempt], requests_left: Int) -> Search? {
+// Returns none once no search is worth a request. An exact match matters most, so each policy puts
+// the names' own spellings first.
+pub fn next_for_variations(targets: Targets, attempts: [Attempt], requests_left: Int) -> Search? {
   // A register that's failing is asked for a name itself, while there's one left to ask for.
   claim if attempts.last() is some(last)
       and last.outcome is :failed(_)
-      and any own in targets.own_spellings {
-        any key in own.keys() { is_unasked(key, attempts) }
-      } {
+      and any v in targets.variations { is_unasked(v.key, targets.own_spellings, attempts) } {
     result is some(search)
       and search.kind is :prefix
-      and is_unasked(search.text, attempts)
-      and any own in targets.own_spellings { own.keys().has(search.text) }
+      and is_unasked(search.text, targets.own_spellings, attempts)
   }
 
-  unchecked = targets.own_spellings
-    .flat_map(own => own.keys())
-    .filter(key => not is_key_checked(key, attempts))
+  unchecked =
+    targets.variations.filter(v => coverage.status(:exactly(v.key), attempts) is not :checked)
+  unchecked_own = own_keys_among(unchecked, targets.own_spellings)
+  if search_after_failure(unchecked_own, attempts) is some(search) { return search }
 
-  // A failure may mean that the search was too much for the register, and a few more would get it
-  // left alone, so the narrowest searches go next.
-  if attempts.last()?.outcome is some(:failed(_)) {
-    unasked = unchecked.filter(key => not attempts.any(a => a.search == narrowest(key)))
-    if unasked.min_by(key => failures(key, attempts)) is some(key) { return narrowest(key) }
+  queue = Queue.of(unchecked_own, attempts)
+  search = if queue.needs_every_request(requests_left) {
+    shared_search(targets.own_spellings, queue, attempts)
+  } else {
+    most_useful_search(unchecked, queue, attempts)
   }
 
-  // An exact match matters most, so the names' own spellings come first, and a request is kept back
-  // for each one's narrowest search.
-  waiting = unchecked.filter(key => not is_used_up(narrowest(key), attempts))
-  own_keys = Set.of(waiting).keys()
-
-  // A name whose searches failed waits for the others, or it could use up their requests, or get
-  // the register left alone before they're asked for.
-  fewest_failures = own_keys.map(key => failures(key, attempts)).min()
-  due_keys = own_keys.filter(key => failures(key, attempts) == fewest_failures)
-  if due_keys.first() is some(key) and requests_left <= own_keys.size {
-    if has_sharing_failed(targets.own_spellings, attempts) { return narrowest(key) }
-    return shared_search(targets.own_spellings, waiting, attempts) else narrowest(key)
-  }
-
-  open = targets.variations.filter(v => not is_key_checked(v.key, attempts))
-  best = best_search(weigh_searches(open), attempts, search => {
-    due_keys.is_empty() or due_keys.any(key => search.covers(key))
-  })
-
-  // Even if a name can't be checked, the part of the results that comes back may hold its match.
-  best else due_keys.first().map(key => narrowest(key))
+  search else queue.kept_back_search()
 }
 
-fn is_key_checked(key: Str, attempts: [Attempt]) -> Bool {
-  coverage.status(:exactly(key), attempts) is :checked
-}
-
-// Whether this key is unchecked, and hasn't been tried whole as a prefix.
-spec fn is_unasked(key: Text, attempts: [Attempt]) -> Bool {
-  coverage.status(:exactly(key), attempts) is not :checked
+// Whether this is an own spelling that's unchecked, and hasn't been tried whole as a prefix.
+spec fn is_unasked(key: Text, names: [OwnSpellings], attempts: [Attempt]) -> Bool {
+  (any own in names { own.keys().has(key) })
+    and coverage.status(:exactly(key), attempts) is not :checked
     and not any a in attempts { a.search.kind is :prefix and a.search.text == key }
 }
 
-// Returns the best search for several of the waiting names at once, if any are enough alike.
-fn shared_search(names: [OwnSpellings], waiting: [Text], attempts: [Attempt]) -> Search? {
-  var counts = Map<Search, F64>()
-  for key in waiting {
-    for search in searches_covering(key) { counts.get_or_insert(search, 0.0) += 1.0 }
+fn own_keys_among(variations: [Variation], names: [OwnSpellings]) -> List<Text> {
+  claim every key: Text {
+    result.has(key)
+      == ((any v in variations { v.key == key }) and any own in names { own.keys().has(key) })
   }
 
-  // Most searches cover just one spelling, and counting drops those sooner than the test below.
-  counts.retain((search, count) => count >= 2.0 and search.text.char_count() >= shortest_shared)
-  best_search(counts, attempts, search => {
-    are_several(names, key => search.covers(key) and waiting.has(key))
+  keys = Set.of(variations.map(variation => variation.key))
+  names.flat_map(own => own.keys()).filter(key => keys.has(key))
+}
+
+// ## After a failure
+
+// A failure may mean that the search was too much for the register, and a few more would get it
+// left alone, so the own spellings' narrowest searches go next.
+fn search_after_failure(unchecked_own: [Text], attempts: [Attempt]) -> Search? {
+  if attempts.last()?.outcome is not some(:failed(_)) { return none }
+  unasked = unchecked_own.filter(key => not attempts.any(a => a.search == narrowest(key)))
+  narrowest(try unasked.min_by(key => failures(key, attempts)))
+}
+
+// Returns how often a key's narrowest search has failed, and then how often any that covers it has.
+fn failures(key: Str, attempts: [Attempt]) -> (Int, Int) {
+  failed = attempts.filter_map(a => if a.outcome is :failed(_) { a.search } else { none })
+  own = narrowest(key)
+  (failed.count(search => search == own), failed.count(search => search.covers(key)))
+}
+
+// ## Keeping a request back
+
+// The unchecked own spellings whose narrowest search can still be tried. A request is kept back for
+// each.
+type Queue {
+  waiting: Map<Text, Int>,  // each one, with how many of the names have it
+  due: List<Text>,          // those whose turn it is
+}
+
+fn Queue.of(unchecked_own: [Text], attempts: [Attempt]) -> Queue {
+  var waiting = Map<Text, Int>()
+  for key in unchecked_own {
+    if not is_used_up(narrowest(key), attempts) { waiting.increment(key) }
+  }
+
+  // A name whose searches failed waits for the others, or it could use up their requests, or get
+  // the register left alone before they're asked for.
+  by_failures = waiting.keys().group_by(key => failures(key, attempts))
+  fewest = by_failures.keys().min() else return Queue { waiting, due: [] }
+  Queue { waiting, due: by_failures[fewest] }
+}
+
+fn Queue.needs_every_request(self, requests_left: Int) -> Bool {
+  not @waiting.is_empty() and requests_left <= @waiting.size
+}
+
+// This is worth a request even if it's sure to be capped, since the part of the results that comes
+// back may hold the name's match.
+fn Queue.kept_back_search(self) -> Search? { narrowest(try @due.first()) }
+
+// ## Sharing a search
+
+// Names with this many letters in a row in common are worth a request that's kept back for one.
+const shortest_shared = 5
+
+// Returns the best search for several of the waiting names at once, if any are enough alike.
+fn shared_search(names: [OwnSpellings], queue: Queue, attempts: [Attempt]) -> Search? {
+  if has_sharing_failed(names, attempts) { return none }
+
+  // A search weighs as many spellings as it covers.
+  var weights = Map<Search, F64>()
+  for key, count in queue.waiting {
+    for search in searches_covering(key) { weights.get_or_insert(search, 0.0) += F64(count) }
+  }
+
+  // Most cover just one, and it's quicker to drop those here than to ask `are_several`.
+  weights.retain((search, weight) => weight >= 2.0 and search.text.char_count() >= shortest_shared)
+  best_search(weights, attempts, search => {
+    are_several(names, key => search.covers(key) and queue.waiting.has(key))
   })
 }
 
@@ -100,57 +138,14 @@ fn are_several(names: [OwnSpellings], is_covered: fn(Str) -> Bool) -> Bool {
   covered.any(own => own.first != covered[0].first)
 }
 
-// Returns none once no search could check another of the patterns.
-pub fn next_deep_search(wanted: [Pattern], attempts: [Attempt]) -> Search? {
-  var weights = Map<Search, F64>()
-  for pattern in wanted {
-    if coverage.status(pattern, attempts) is :checked { continue }
+// ## With requests to spare
 
-    // A search's first pattern counts for half. One that checks no other can wait, since a wider
-    // search that's needed anyway often checks that pattern too.
-    for search in searches_for(pattern, attempts) { weights.get_or_insert(search, -0.5) += 1.0 }
-  }
-
-  best_search(weights, attempts, _ => true)
-}
-
-fn best_search(
-  weights: Map<Search, F64>,
-  attempts: [Attempt],
-  is_due: fn(Search) -> Bool,
-) -> Search? {
-  var chances = Map<Int, F64>()
-  var best: Search? = none, best_rank = (0.0, 0)
-  for search, weight in weights {
-    level = narrowness(search)
-    chance = chances.get_or_insert_by(level, () => chance_of_full_answer(level, attempts))
-    rank = (weight * chance, level)
-    if rank > best_rank and is_due(search) and is_worth_trying(search, attempts) {
-      best = search
-      best_rank = rank
-    }
-  }
-
-  best
-}
-
-fn narrowest(key: Str) -> Search { Search { kind: :prefix, text: key } }
-
-// Returns how often a key's narrowest search has failed, and then how often any that covers it has.
-fn failures(key: Str, attempts: [Attempt]) -> (Int, Int) {
-  failed = attempts.filter_map(a => if a.outcome is :failed(_) { a.search } else { none })
-  own = narrowest(key)
-  (failed.count(search => search == own), failed.count(search => search.covers(key)))
-}
-
-fn is_worth_trying(search: Search, attempts: [Attempt]) -> Bool {
-  is_too_wide = attempts.any(a => a.outcome is :capped(_) | :rejected and search.includes(a.search))
-  not is_too_wide and not is_used_up(search, attempts)
-}
-
-fn is_used_up(search: Search, attempts: [Attempt]) -> Bool {
-  was_answered = attempts.any(a => a.search == search and a.outcome is not :failed(_))
-  was_answered or attempts.count(a => a.search == search) >= max_tries_of_a_search
+// Returns the search that's expected to check the most. While any own spelling is waiting, it has
+// to cover one that's due.
+fn most_useful_search(unchecked: [Variation], queue: Queue, attempts: [Attempt]) -> Search? {
+  best_search(weigh_searches(unchecked), attempts, search => {
+    queue.due.is_empty() or queue.due.any(key => search.covers(key))
+  })
 }
 
 // Returns each search that covers any of the variations, with the total weight of those it covers.
@@ -163,6 +158,22 @@ fn weigh_searches(variations: [Variation]) -> Map<Search, F64> {
   }
 
   weights
+}
+
+// ## Patterns
+
+// Returns none once no search could check another of the patterns.
+pub fn next_for_patterns(patterns: [Pattern], attempts: [Attempt]) -> Search? {
+  var weights = Map<Search, F64>()
+  for pattern in patterns {
+    if coverage.status(pattern, attempts) is :checked { continue }
+
+    // A search's first pattern counts for half. One that checks no other can wait, since a wider
+    // search that's needed anyway often checks that pattern too.
+    for search in searches_for(pattern, attempts) { weights.get_or_insert(search, -0.5) += 1.0 }
+  }
+
+  best_search(weights, attempts, _ => true)
 }
 
 // A long run of letters may be too common in its parts, so it's also searched for whole. The
@@ -181,6 +192,42 @@ fn searches_for(pattern: Pattern, attempts: [Attempt]) -> Set<Search> {
   }
 
   found
+}
+
+// ## Comparing searches
+
+// Returns the search whose weight, times its chance of returning in full, is the greatest. In a
+// tie, that's the narrower one.
+fn best_search(
+  weights: Map<Search, F64>,
+  attempts: [Attempt],
+  is_allowed: fn(Search) -> Bool,
+) -> Search? {
+  var chances = Map<Int, F64>()
+  var best: Search? = none, best_rank = (0.0, 0)
+  for search, weight in weights {
+    level = narrowness(search)
+    chance = chances.get_or_insert_by(level, () => chance_of_full_answer(level, attempts))
+    rank = (weight * chance, level)
+    if rank > best_rank and is_allowed(search) and is_worth_trying(search, attempts) {
+      best = search
+      best_rank = rank
+    }
+  }
+
+  best
+}
+
+fn narrowest(key: Str) -> Search { Search { kind: :prefix, text: key } }
+
+fn is_worth_trying(search: Search, attempts: [Attempt]) -> Bool {
+  is_too_wide = attempts.any(a => a.outcome is :capped(_) | :rejected and search.includes(a.search))
+  not is_too_wide and not is_used_up(search, attempts)
+}
+
+fn is_used_up(search: Search, attempts: [Attempt]) -> Bool {
+  was_answered = attempts.any(a => a.search == search and a.outcome is not :failed(_))
+  was_answered or attempts.count(a => a.search == search) >= max_tries_of_a_search
 }
 
 fn searches_covering(key: Str, longest: Int = longest_substring) -> Set<Search> {

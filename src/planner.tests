@@ -14,7 +14,7 @@ fn plan(
 ) -> List<Attempt> {
   var attempts = List<Attempt>()
   while attempts.size < budget {
-    search = next_search(targets, attempts, budget - attempts.size) else break
+    search = next_for_variations(targets, attempts, budget - attempts.size) else break
     if failing.get(attempts.size) == true or spoilers.any(key => search.covers(key)) {
       attempts.push(Attempt { search, outcome: :failed("503") })
       continue
@@ -62,14 +62,14 @@ test "a name's own spelling is searched for even when that's sure to be capped" 
   expect attempts[1].marks()[0].name == "lumo"
 
   // The same goes when there are requests to spare.
-  expect next_search(targets, attempts[..1], 20) == prefix("lumo")
+  expect next_for_variations(targets, attempts[..1], 20) == prefix("lumo")
 }
 
 test "a name's own spelling is searched first, even if another search would cover more" {
   others =
     ["kwika", "kwikb", "kwikc", "kwikd", "kwike", "kwikf"].map(key => Variation { key, changes: 1 })
   lumo = targets_of(["Lumo"], 0)
-  expect next_search(Targets { ..lumo, variations: others + lumo.variations }, [], 20)
+  expect next_for_variations(Targets { ..lumo, variations: others + lumo.variations }, [], 20)
       is some(search)
     and search.covers("lumo")
 }
@@ -78,28 +78,29 @@ test "a variation with one change weighs more than two with three" {
   distant = ["kwika", "kwikb"].map(key => Variation { key, changes: 3 })
   near = Variation { key: "lumo", changes: 1 }
   targets = Targets { own_spellings: [], variations: distant + [near] }
-  expect next_search(targets, [], 20) is some(search) and search.covers("lumo")
+  expect next_for_variations(targets, [], 20) is some(search) and search.covers("lumo")
 }
 
 test "a search that fails is tried once more, and then another is chosen" {
   targets = targets_of(["Kodama"], 2)
   failed = Attempt { search: substring("odama"), outcome: :failed("503") }
   own = ask(prefix("kodama"), [], 5)
-  expect next_search(targets, [failed], 9) == own.search
-  expect next_search(targets, [failed, own], 9) == failed.search
-  expect next_search(targets, [failed, own, failed], 9) is some(other) and other != failed.search
+  expect next_for_variations(targets, [failed], 9) == own.search
+  expect next_for_variations(targets, [failed, own], 9) == failed.search
+  expect next_for_variations(targets, [failed, own, failed], 9) is some(other)
+    and other != failed.search
 }
 
 test "after a failure, a second spelling is asked for like the first" {
   failed = Attempt { search: prefix("coeur"), outcome: :failed("504") }
-  expect next_search(targets_of(["Cœur"], 2), [failed], 9) == prefix("cœur")
+  expect next_for_variations(targets_of(["Cœur"], 2), [failed], 9) == prefix("cœur")
 }
 
 test "after a search is rejected, no wider one is tried" {
   rejected = Attempt { search: substring("kodama"), outcome: :rejected }
   targets = Targets { own_spellings: [], variations: [Variation { key: "kodama", changes: 1 }] }
-  expect next_search(targets, [rejected], 9) == prefix("kodama")
-  expect next_search(targets, [Attempt { ..rejected, search: prefix("kodama") }], 9) is none
+  expect next_for_variations(targets, [rejected], 9) == prefix("kodama")
+  expect next_for_variations(targets, [Attempt { ..rejected, search: prefix("kodama") }], 9) is none
 }
 
 test "with enough requests, all that could be checked is, and none is wasted" (
@@ -195,7 +196,7 @@ test "a name's two spellings, or a name that's given twice, aren't several names
 
   // So a capped search for both doesn't keep other names from sharing one.
   capped = ask(substring("rrebr"), ["rrebr"], 0)
-  expect next_search(
+  expect next_for_variations(
     targets_of(["Smørrebrød", "SMØRREBRØD", "Lumora Ax", "Lumora Bx"], 0),
     [capped],
     4,
@@ -210,7 +211,7 @@ test "names share a search for their second spellings too" {
 test "a shared search that fell short while requests were to spare stops later sharing" {
   targets = targets_of(["Lumora Ax", "Lumora Bx", "Nordika Ax", "Nordika Bx"], 0)
   outcome = each(searches.Outcome.rejected, :capped(Page { total: 9, marks: [] }))
-  expect next_search(targets, [Attempt { search: prefix("nord"), outcome }], 4)
+  expect next_for_variations(targets, [Attempt { search: prefix("nord"), outcome }], 4)
     == prefix("lumoraax")
 }
 
@@ -254,7 +255,7 @@ test "if a register answers only names' own searches, it never fails twice befor
   targets = targets_of(keys, 2)
   var attempts = List<Attempt>()
   while not keys.all(key => is_checked(:exactly(key), attempts)) {
-    search = next_search(targets, attempts, 20 - attempts.size) else panic("a name is left")
+    search = next_for_variations(targets, attempts, 20 - attempts.size) else panic("a name is left")
     is_own = keys.any(key => search == prefix(key))
     expect is_own or attempts.last()?.outcome is none | some(:full(_))
     attempts.push(Attempt { search, outcome: if is_own { :full([]) } else { :failed("504") } })
@@ -282,9 +283,9 @@ fn patterns_of(name: Str) -> List<Pattern> {
 }
 
 // Plans until no search is left, against a register at which the `broken` searches always fail.
-fn plan_deep(wanted: [Pattern], held: [Text], cap: Int, broken: [Search] = []) -> List<Attempt> {
+fn plan_deep(deep: [Pattern], held: [Text], cap: Int, broken: [Search] = []) -> List<Attempt> {
   var attempts = List<Attempt>()
-  while next_deep_search(wanted, attempts) is some(search) {
+  while next_for_patterns(deep, attempts) is some(search) {
     failure = Attempt { search, outcome: :failed("503") }
     attempts.push(if broken.has(search) { failure } else { ask(search, held, cap) })
   }
@@ -297,18 +298,18 @@ fn is_checked(pattern: Pattern, attempts: [Attempt]) -> Bool {
 }
 
 test "searches that check many patterns come first" {
-  wanted = patterns_of(each("Lumo", "Lumora", "Kwik Lite", "Oak and Ember"))
-  attempts = plan_deep(wanted, [], 5)
-  expect attempts.size <= 4 and wanted.all(pattern => is_checked(pattern, attempts))
-  expect wanted.count(pattern => is_checked(pattern, attempts[..1])) >= wanted.size.ceil_div(3)
+  deep = patterns_of(each("Lumo", "Lumora", "Kwik Lite", "Oak and Ember"))
+  attempts = plan_deep(deep, [], 5)
+  expect attempts.size <= 4 and deep.all(pattern => is_checked(pattern, attempts))
+  expect deep.count(pattern => is_checked(pattern, attempts[..1])) >= deep.size.ceil_div(3)
 }
 
 test "a long run is searched for whole if its parts are capped, and nearly whole if that fails" {
-  wanted = [Pattern.anywhere("abcdefghij")]
+  deep = [Pattern.anywhere("abcdefghij")]
   held: List<Text> = ["abcdefghi", "cdefghij"]
-  expect is_checked(wanted[0], plan_deep(wanted, held, 0))
-  attempts = plan_deep(wanted, held, 0, broken: [substring("abcdefghij")])
-  expect attempts.last()?.search == substring("bcdefghij") and is_checked(wanted[0], attempts)
+  expect is_checked(deep[0], plan_deep(deep, held, 0))
+  attempts = plan_deep(deep, held, 0, broken: [substring("abcdefghij")])
+  expect attempts.last()?.search == substring("bcdefghij") and is_checked(deep[0], attempts)
 }
 
 // Every search that's made of this text's letters.
@@ -329,11 +330,11 @@ test "every pattern that any search could check is checked, and no search is was
   others: List<Word>,
 ) {
   key = spell(first) + spell(second)
-  wanted = patterns_of("{spell(first)} {spell(second)}")
+  deep = patterns_of("{spell(first)} {spell(second)}")
   held = others.flat_map(word => [spell(word) + spell(second), spell(first) + spell(word)])
   broken: List<Search> = [substring(key), prefix(key[..1])]
-  attempts = plan_deep(wanted, held, 1, broken)
-  for pattern in wanted {
+  attempts = plan_deep(deep, held, 1, broken)
+  for pattern in deep {
     could_be = all_searches(pattern.text().replace("*", "")).any(search => {
       pattern.is_covered_by(search)
         and not broken.has(search)
@@ -344,7 +345,7 @@ test "every pattern that any search could check is checked, and no search is was
   }
 
   for at, attempt in attempts {
-    expect wanted.any(p => p.is_covered_by(attempt.search) and not is_checked(p, attempts[..at]))
+    expect deep.any(p => p.is_covered_by(attempt.search) and not is_checked(p, attempts[..at]))
     repeats = attempts[..at].count(earlier => earlier.search == attempt.search)
     expect repeats <= if broken.has(attempt.search) { 1 } else { 0 }
   }

@@ -16,7 +16,7 @@ pub fn run(
   register: Register,
   connection: Connection,
   targets: Targets,
-  deep: [Pattern],
+  patterns: [Pattern],
   max_requests: Size,
 ) -> Survey {
   claim web.Http.send.calls.size <= max_requests
@@ -36,13 +36,13 @@ pub fn run(
 
   // A pattern gets a request only when the variations have no use for it.
   claim every at, attempt in result.attempts {
-    planned = planner.next_search(targets, result.attempts[..at], max_requests - at)
+    planned = planner.next_for_variations(targets, result.attempts[..at], max_requests - at)
     planned is none or planned == attempt.search
   }
 
   var attempts = List<Attempt>(), failures = 0, pause = 0s
   var ending = Ending.finished
-  while next_search(targets, deep, attempts, max_requests - attempts.size) is some(search) {
+  while next_search(targets, patterns, attempts, max_requests - attempts.size) is some(search) {
     // Each request is recorded as an attempt, even if it fails, so counting those is enough.
     invariant web.Http.send.calls.size <= attempts.size <= max_requests
 
@@ -64,12 +64,12 @@ pub fn run(
 // The variations are planned as if there were no patterns, which get just the requests left over.
 fn next_search(
   targets: Targets,
-  deep: [Pattern],
+  patterns: [Pattern],
   attempts: [Attempt],
   requests_left: Int,
 ) -> Search? {
-  planner.next_search(targets, attempts, requests_left)
-    else planner.next_deep_search(deep, attempts)
+  planner.next_for_variations(targets, attempts, requests_left)
+    else planner.next_for_patterns(patterns, attempts)
 }
 
 fn reason_to_stop(requests_left: Int, failures: Int, pause: Duration) -> Ending? {
