@@ -1,5 +1,6 @@
 // How names are compared. Case, accents, styles, spaces and punctuation don't tell two names apart,
-// so everything else works on a name's key, which leaves them out.
+// so a name's key leaves them out. Some jobs need more than the key: its words for resemblance, its
+// symbols for the studio's rules and for telling owners apart, and a second key for searching.
 import system
 import text_search
 import unicode
@@ -46,14 +47,19 @@ pub fn symbols(name: Str) -> List<(Char, Size)> {
   found
 }
 
-// Returns the symbols in a name that show letters, though its key leaves them out, as it does ㈱
-// and ⒜. Those that only say that a name is a trademark aren't among them.
+// Returns the symbols in a name that show letters, though its key leaves them out.
 pub fn lettered_symbols(name: Str) -> List<Char> {
-  name.char_list().filter(c => {
-    is_symbol_char(c)
-      and c is not '™' | '℠' | '🅪'..='🅬'
-      and (c is '🇦'..='🇿' or unicode.script(c) is :han or key(unicode.nfkc("{c}")) != "")
-  })
+  name.char_list().filter(c => is_symbol_char(c) and not is_trademark_sign(c) and shows_letters(c))
+}
+
+// These show letters, but only say that a name is a trademark. The range holds a raised MC, MD and
+// MR, for the French "marque de commerce" and "marque déposée" and the Spanish "marca registrada".
+fn is_trademark_sign(c: Char) -> Bool { c is '™' | '℠' | '🅪'..='🅬' }
+
+fn shows_letters(symbol: Char) -> Bool {
+  is_half_of_flag = symbol is '🇦'..='🇿'  // A flag is the two letters of its country's code.
+  is_chinese = unicode.script(symbol) is :han  // These are mostly radicals, such as ⻄.
+  is_half_of_flag or is_chinese or key(unicode.nfkc("{symbol}")) != ""  // NFKC spells out ㈱ and ⒜.
 }
 
 pub fn is_symbol(text: Str) -> Bool { text.char_list() is [c] and is_symbol_char(c) }

@@ -83,10 +83,19 @@ const other_words_penalty = 10
 // A shorter name or variation turns up inside other words by chance.
 const shortest_contained = 4
 
-// The least that a mark scores if it has one of the name's variations in it.
+// The least that a mark scores for what it shares with the name. README.md has these three in a
+// table. None is under 65, so such a mark is always close.
+const with_same_words = 90
+const with_key_word = 70
 const with_variation = 65
 
-// Only a name with the same key scores 100.
+// If one name is inside the other, it's always close, but never closer than a match among other
+// words.
+const least_contained = 65
+const most_contained = 90
+
+// Only a name with the same key scores 100. The claims spell their numbers out, so that they don't
+// move with the constants.
 pub fn score(candidate: Candidate, lookup: Lookup, mark: Wording) -> Percent {
   claim if any word in candidate.key_words { mark.words.has(word) } { result >= 70 }
   claim if has_same_words(candidate, mark) { result >= 90 }
@@ -116,18 +125,19 @@ fn shared_words(candidate: Candidate, mark: Wording) -> Int {
   is_same = not own.is_empty()
     and own.all(word => mark.words.has(word))
     and mark.words.all(word => own.has(word) or candidate.common_words.has(word))
-  if is_same { return 90 }
-  if candidate.key_words.any(word => mark.words.has(word)) { 70 } else { 0 }
+  if is_same { return with_same_words }
+  if candidate.key_words.any(word => mark.words.has(word)) { with_key_word } else { 0 }
 }
 
 fn likeness(cost: Int, letters: Int) -> Int { 100 - (100 * cost).ceil_div(edit_cost * letters) }
 
-// If one name is inside the other, it scores from 65 to 90, by how much of the other it makes up.
+// If one name is inside the other, it scores by how much of the other it makes up.
 fn containment(candidate: Candidate, mark: Wording) -> Int {
   shorter = min(candidate.letters.size, mark.letters.size)
   longer = max(candidate.letters.size, mark.letters.size)
   is_inside = candidate.key.contains(mark.key) or mark.key.contains(candidate.key)
-  if is_inside and shorter >= shortest_contained { 65 + 25 * shorter / longer } else { 0 }
+  if not is_inside or shorter < shortest_contained { return 0 }
+  least_contained + (most_contained - least_contained) * shorter / longer
 }
 
 // Returns the least cost of turning the candidate into a part of `letters` that begins at one of

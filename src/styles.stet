@@ -14,13 +14,22 @@ pub fn remove(word: Str) -> Text {
   plain
 }
 
-// Unicode calls these symbols: circled and squared letters, the Kangxi radicals and the word rial.
-pub fn is_letter_in_disguise(c: Char) -> Bool {
-  c is 'Ⓐ'..='ⓩ' | '🄫'..='🄮' | '🄰'..='🅩' | '🅰'..='🆬' | '\u{2f00}'..='\u{2fd5}' | '\u{fdfc}'
+// Unicode calls these symbols, so a name would lose them before `remove` saw them. Each needs a
+// plain form from `decomposed` or `plain_forms`, or it would stay in a key as it is, and each
+// symbol in `plain_forms` has to be here. styles.tests checks both.
+pub table is_letter_in_disguise(c: Char) -> Bool {
+  'Ⓐ'..='ⓩ'               => true  // circled letters
+  '🄫'..='🄮'               => true  // circled italic C and R, and circled CD and WZ
+  '🄰'..='🅩'               => true  // squared letters, and white ones in black circles
+  '🅰'..='🆬'               => true  // white letters in black squares, and squared words such as OK
+  '\u{2f00}'..='\u{2fd5}' => true  // the Kangxi radicals, each of which shows a Chinese character
+  '\u{fdfc}'              => true  // the Arabic word rial
+  else                    => false
 }
 
-// Other scripts are left alone, since NFKC would take some of their everyday letters apart, such as
-// Thai's ำ, and a register wouldn't find them that way.
+// Gives most styles their plain forms, including those in `is_letter_in_disguise` that
+// `plain_forms` leaves out. Other scripts are left alone, since NFKC would take some of their
+// everyday letters apart, such as Thai's ำ, and a register wouldn't find them that way.
 fn decomposed(c: Char) -> Text {
   if unicode.script(c) is :common | :latin | :greek | :katakana | :arabic | :hebrew | :han {
     unicode.nfkc("{c}")
@@ -29,7 +38,7 @@ fn decomposed(c: Char) -> Text {
   }
 }
 
-// The styles that NFKC doesn't know.
+// The styles that NFKC doesn't know. Those that are symbols are in `is_letter_in_disguise` too.
 const plain_forms: Map<Char, Text> = Map.of_pairs(
   pairs("ᴀʙᴄᴅᴇꜰɢʜɪᴊᴋʟᴍɴᴏᴘꞯʀꜱᴛᴜᴠᴡʏᴢ", "a b c d e f g h i j k l m n o p q r s t u v w y z")
     + pairs("ꞮƦ", "i r")  // These are the upper case of ɪ and ʀ.
