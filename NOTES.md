@@ -35,8 +35,8 @@ These are the ones that neither SPEC.md nor README.md gives.
 
 ### Names and variations
 - Ⓡ and Ⓒ are the letters R and C, unlike ® and ©, and ﷼ is the Arabic word that it shows.
-- Spaces, symbols and punctuation all end a word, in a common word too. So "Co." is the common word co,
-  and "e-shop" is two words and is refused.
+- A symbol ends a word, as punctuation does, and common words are read in the same way. So "Co." is the
+  word co, and "e-shop" is two words and is refused.
 - Characters are counted after case, accents and styles are gone, so ß is two.
 - A second spelling leaves out any symbols at the name's end. So Lumo™ has none, but Lumo™ Pro has
   `lumotmpro`. It's only searched for: marks and owners are compared by the first spelling, and `--deep`
@@ -88,16 +88,11 @@ These are the ones that neither SPEC.md nor README.md gives.
 - A symbol can't stand for the whole of a name in resemblance, or And would be close to every mark.
   A word that it does stand for still counts in the name's length, so with `["$", "dollar"]` Dollar Go
   resembles any two-letter mark by 71 or more.
-- The score is the resemblance, times 80% for related goods or a mark with no classes, 50% for
-  other goods, and 50% again for a dead mark.
-- Ties go by register, national first, and then by number, as text.
-- A mark is dead if its status is dead, expired, abandoned, cancelled, canceled, withdrawn or
-  refused. Any other status counts as live, including pending.
-- The same kind of goods means a shared Nice class, and their wording isn't compared. So an exact
-  live match with no classes is no conflict, and `--top` can cut it.
+- Ties in the score go by register, national first, and then by number, as text.
+- The same kind of goods means a shared Nice class, and their wording isn't compared.
 - A mark that both registers hold is two registrations.
 - If a registration differs between two answers, the version that ranks higher is listed, or in a tie
-  the one that was found first. That version's owner says whether it's the client's.
+  the one that was found first.
 - A symbol that shows letters, such as ㈱, ⒜ or a flag, tells owners apart, though not marks. ™, ℠ and
-  other symbols don't, so A+ Ltd is A Ltd.
+  other symbols don't.
 - A mark whose owner has a U+FFFD is never the client's, since it could be another's.

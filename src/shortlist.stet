@@ -89,7 +89,7 @@ fn is_live(mark: Mark) -> Bool {
   not dead_statuses.has(mark.status.lower_ascii())
 }
 
-// This is NOTES.md's list. It's written out again so that a slip in `dead_statuses` can't change
+// This is README.md's list. It's written out again so that a slip in `dead_statuses` can't change
 // what the claims mean by a conflict.
 spec fn is_dead(mark: Mark) -> Bool {
   status = mark.status.lower_ascii()
