@@ -55,8 +55,18 @@ fn own_keys_among(variations: [Variation], names: [OwnSpellings]) -> List<Text> 
       == ((any v in variations { v.key == key }) and any own in names { own.keys().has(key) })
   }
 
-  keys = Set.of(variations.map(variation => variation.key))
-  names.flat_map(own => own.keys()).filter(key => keys.has(key))
+  // There are far more variations than own spellings, so the set holds the spellings.
+  own_keys = names.flat_map(own => own.keys())
+  var absent = Set.of(own_keys)
+  for at, variation in variations {
+    invariant every key: Text {
+      absent.has(key) == (own_keys.has(key) and not any v in variations[..at] { v.key == key })
+    }
+
+    absent.swap_remove(variation.key)
+  }
+
+  own_keys.filter(key => not absent.has(key))
 }
 
 // ## After a failure
